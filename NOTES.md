@@ -1,0 +1,13 @@
+# Notes
+
+## Open questions
+- **What is "retained"?** It's taken to be the memory that one chain keeps alive: the whole of each chunk that it refers to, counted once however many pieces refer to it. Stet can't tell whether two references lead to the same allocation, so each chunk gets a random 126-bit id. That's why a program has to grant this package `Random`. The other way is to have every caller number its own chunks, and a slip there would spoil the count silently.
+- **How small is "tiny", and how large is "huge"?** The spec gives no numbers. The copy threshold is 256 bytes, and a chunk is huge from 64 times that. A chain's `Policy` changes both.
+
+## Rules that must always hold
+1. I get the same bytes, integers and search results as I would from one flat array, wherever the seams fall.
+2. A piece above the copy threshold is never copied unless I ask for a copy.
+3. The counts of live, retained and copied bytes are exact.
+4. Tiny pieces don't pile up, and a sliver doesn't keep a huge chunk alive.
+5. However short my writes are, every byte goes out once and in order, and I'm never given more slices than I asked for.
+6. Asking for bytes that haven't arrived changes nothing, and doesn't crash.
