@@ -8,6 +8,13 @@ import ./piece_list { PieceList }
 
 pub type Chunk = chunk.Chunk
 
+// A chain of `size` bytes was asked to drop `count`, which is negative or more than it has.
+pub data OutOfRange { count: Int, size: Size }
+
+OutOfRange is Shown {
+  fn text(self) -> Text { "can't drop {@count} bytes from a chain of {@size}" }
+}
+
 // A sequence of bytes, held as pieces of chunks.
 pub unique type Chain { pieces: PieceList }
 
@@ -43,4 +50,42 @@ pub fn Chain.slices(self, max_count: Size, max_bytes: Size? = none) -> List<[u8]
   }
 
   listed
+}
+
+// Drops the first count bytes, such as those that a write has accepted.
+pub fn Chain.advance(edit self, count: Int) fails OutOfRange {
+  if not 0 <= count <= @size() { fail OutOfRange { count, size: @size() } }
+
+  var left = count
+  while left > 0 {
+    decreases left
+
+    var piece = @pieces.pop_front()
+    if piece.size() > left {
+      piece.drop_front(left)
+      @pieces.push_front(piece)
+      return
+    }
+
+    left -= piece.size()
+  }
+}
+
+// Drops the last count bytes.
+pub fn Chain.drop_back(edit self, count: Int) fails OutOfRange {
+  if not 0 <= count <= @size() { fail OutOfRange { count, size: @size() } }
+
+  var left = count
+  while left > 0 {
+    decreases left
+
+    var piece = @pieces.pop_back()
+    if piece.size() > left {
+      piece.drop_back(left)
+      @pieces.push_back(piece)
+      return
+    }
+
+    left -= piece.size()
+  }
 }

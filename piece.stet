@@ -14,3 +14,15 @@ pub fn Piece.whole(chunk: Chunk) -> Piece {
 pub fn Piece.size(self) -> Size { @end - @start }
 
 pub fn Piece.bytes(self) -> [u8] { @chunk.bytes()[@start..@end] }
+
+pub fn Piece.drop_front(edit self, count: Size) {
+  require count < @size()
+
+  @start += count
+}
+
+pub fn Piece.drop_back(edit self, count: Size) {
+  require count < @size()
+
+  @end -= count
+}

@@ -23,3 +23,19 @@ pub fn PieceList.push_front(edit self, take piece: Piece) {
   @size += piece.size()
   @pieces.push_front(piece)
 }
+
+pub fn PieceList.pop_back(edit self) -> Piece {
+  require @size > 0
+
+  piece = @pieces.pop_back() else panic("a list with bytes has a piece")
+  @size -= piece.size()
+  piece
+}
+
+pub fn PieceList.pop_front(edit self) -> Piece {
+  require @size > 0
+
+  piece = @pieces.pop_front() else panic("a list with bytes has a piece")
+  @size -= piece.size()
+  piece
+}

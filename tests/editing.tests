@@ -1,4 +1,4 @@
-import chunkchain { Chain }
+import chunkchain { Chain, OutOfRange }
 import ./helpers { chain_of, chunk_of, shown }
 
 test "chunks can be added at either end, and empty ones leave no trace" {
@@ -7,4 +7,27 @@ test "chunks can be added at either end, and empty ones leave no trace" {
   chain.prepend(chunk_of(""))
   expect shown(chain) == "head|body|tail" and chain.size() == 12
   expect Chain().is_empty() and not chain.is_empty()
+}
+
+test "bytes can be dropped from either end" {
+  var chain = chain_of(["head", "body", "tail"])
+  chain.advance(5)
+  chain.drop_back(1)
+  expect shown(chain) == "ody|tai"
+  chain.drop_back(3)
+  expect shown(chain) == "ody"
+  chain.advance(3)
+  expect chain.is_empty() and chain.piece_count() == 0
+}
+
+test "a count that's out of range drops nothing" {
+  var chain = chain_of(["head", "body"])
+  count = each(-1, 9, Int.min_value(), Int.max_value())
+  expect chain.advance(count) fails OutOfRange { count: _, size: 8 }
+  expect chain.drop_back(count) fails OutOfRange { count: _, size: 8 }
+  expect shown(chain) == "head|body"
+}
+
+test "a refusal says what was asked for" {
+  expect "{OutOfRange { count: 9, size: 8 }}" == "can't drop 9 bytes from a chain of 8"
 }

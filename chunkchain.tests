@@ -1,0 +1,86 @@
+// Runs generated steps on chains and on flat lists, and compares the two after each step.
+
+type End = front | back
+
+// Counts stay near the sizes of the chunks, and go a little out of range on both sides.
+type Count = Int where -1 <= it <= 40
+type ChunkSize = Int where 0 <= it <= 24
+
+type Step = add_chunk(End, ChunkSize) | drop(End, Count)
+
+// A chain, and the flat list that it has to agree with.
+type Pair { chain: Chain, flat: List<u8> = [] }
+
+type Trial { current: Pair, bytes_made: Int = 0 }
+
+// Consecutive bytes differ, so that one that's out of place is noticed.
+fn Trial.fresh_bytes(edit self, size: Size) -> List<u8> {
+  first = @bytes_made
+  @bytes_made += size
+  List.filled_by(size, index => u8((first + index) % 251))
+}
+
+fn joined(end: End, flat: [u8], added: [u8]) -> List<u8> {
+  match end {
+    :front => concat([added, flat])
+    :back => concat([flat, added])
+  }
+}
+
+// Removes count bytes from one end of a list and returns them, if it has that many.
+fn removed(edit flat: List<u8>, end: End, count: Int) -> List<u8>? {
+  if count < 0 or count > flat.size { return none }
+  match end {
+    :front => {
+      rest = flat.split_off(count)
+      replace(edit flat, rest)
+    }
+    :back => flat.split_off(flat.size - count)
+  }
+}
+
+fn Pair.add_chunk(edit self, end: End, added: Chunk) {
+  match end {
+    :front => @chain.prepend(added)
+    :back => @chain.append(added)
+  }
+
+  @flat = joined(end, @flat, added.bytes())
+}
+
+// Returns whether the chain accepted the count.
+fn Chain.dropped(edit self, end: End, count: Int) -> Bool {
+  match end {
+    :front => @advance(count) catch _ { return false }
+    :back => @drop_back(count) catch _ { return false }
+  }
+
+  true
+}
+
+fn Trial.run(edit self, step: Step) {
+  match step {
+    :add_chunk(end, size) => {
+      added = Chunk(@fresh_bytes(size))
+      @current.add_chunk(end, added)
+    }
+    :drop(end, count) => {
+      is_in_range = removed(edit @current.flat, end, count) is not none
+      expect @current.chain.dropped(end, count) == is_in_range
+    }
+  }
+}
+
+fn Pair.check_bytes(self) {
+  slices = @chain.slices(@chain.piece_count())
+  expect concat(slices) == @flat and @chain.size() == @flat.size
+  expect slices.all(bytes => not bytes.is_empty())
+}
+
+test "a chain agrees with a flat list" (steps: List<Step>) {
+  var trial = Trial { current: Pair { chain: Chain() } }
+  for step in steps {
+    trial.run(step)
+    trial.current.check_bytes()
+  }
+}
