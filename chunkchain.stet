@@ -38,6 +38,24 @@ pub fn Chain.prepend(edit self, added: Chunk) {
   if added.size() > 0 { @pieces.push_front(Piece.whole(added)) }
 }
 
+// Moves another chain's bytes to the back of this one.
+pub fn Chain.append_chain(edit self, take other: Chain) {
+  while not other.is_empty() {
+    decreases other.size()
+
+    @pieces.push_back(other.pieces.pop_front())
+  }
+}
+
+// Moves another chain's bytes to the front of this one.
+pub fn Chain.prepend_chain(edit self, take other: Chain) {
+  while not other.is_empty() {
+    decreases other.size()
+
+    @pieces.push_front(other.pieces.pop_back())
+  }
+}
+
 // Lists the front of the chain for a gathering write, as at most max_count slices that hold at most
 // max_bytes between them. None of the slices is empty.
 pub fn Chain.slices(self, max_count: Size, max_bytes: Size? = none) -> List<[u8]> {
@@ -88,4 +106,67 @@ pub fn Chain.drop_back(edit self, count: Int) fails OutOfRange {
 
     left -= piece.size()
   }
+}
+
+// Removes the first count bytes and returns them, or returns none if there aren't that many.
+pub fn Chain.split_front(edit self, count: Int) -> Chain? {
+  if not 0 <= count <= @size() { return none }
+
+  var front = Chain()
+  while front.size() < count {
+    decreases count - front.size()
+
+    wanted = count - front.size()
+    var piece = @pieces.pop_front()
+    if piece.size() <= wanted {
+      front.pieces.push_back(piece)
+    } else {
+      front.pieces.push_back(piece.part(0, wanted))
+      piece.drop_front(wanted)
+      @pieces.push_front(piece)
+    }
+  }
+
+  front
+}
+
+// Removes the last count bytes and returns them, or returns none if there aren't that many.
+pub fn Chain.split_back(edit self, count: Int) -> Chain? {
+  if not 0 <= count <= @size() { return none }
+
+  var back = Chain()
+  while back.size() < count {
+    decreases count - back.size()
+
+    wanted = count - back.size()
+    var piece = @pieces.pop_back()
+    if piece.size() <= wanted {
+      back.pieces.push_front(piece)
+    } else {
+      back.pieces.push_front(piece.part(piece.size() - wanted, piece.size()))
+      piece.drop_back(wanted)
+      @pieces.push_back(piece)
+    }
+  }
+
+  back
+}
+
+// Returns a chain that shares the bytes in start..end, or none if they aren't all there.
+pub fn Chain.slice(self, start: Int, end: Int) -> Chain? {
+  if not 0 <= start <= end <= @size() { return none }
+
+  var part = Chain()
+  if start == end { return part }
+
+  first = @pieces.locate(start)
+  for index in first.index..@pieces.count() {
+    wanted = end - start - part.size()
+    if wanted == 0 { break }
+    piece = @pieces.piece(index)
+    offset = if index == first.index { first.offset } else { 0 }
+    part.pieces.push_back(piece.part(offset, min(offset + wanted, piece.size())))
+  }
+
+  part
 }

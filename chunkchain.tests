@@ -6,12 +6,19 @@ type End = front | back
 type Count = Int where -1 <= it <= 40
 type ChunkSize = Int where 0 <= it <= 24
 
-type Step = add_chunk(End, ChunkSize) | drop(End, Count)
+// A split or a slice becomes the spare chain, and a join uses that up.
+type Step =
+  | add_chunk(End, ChunkSize)
+  | drop(End, Count)
+  | split(End, Count)
+  | slice(Count, Count)
+  | join(End)
+  | swap
 
 // A chain, and the flat list that it has to agree with.
 type Pair { chain: Chain, flat: List<u8> = [] }
 
-type Trial { current: Pair, bytes_made: Int = 0 }
+type Trial { current: Pair, spare: Pair, bytes_made: Int = 0 }
 
 // Consecutive bytes differ, so that one that's out of place is noticed.
 fn Trial.fresh_bytes(edit self, size: Size) -> List<u8> {
@@ -58,6 +65,12 @@ fn Chain.dropped(edit self, end: End, count: Int) -> Bool {
   true
 }
 
+// Makes a split or a slice the spare, once it's known to exist exactly when its flat list does.
+fn Trial.keep(edit self, take chain: Chain?, take flat: List<u8>?) {
+  expect (chain is none) == (flat is none)
+  @spare = Pair { chain: chain else return, flat: flat else return }
+}
+
 fn Trial.run(edit self, step: Step) {
   match step {
     :add_chunk(end, size) => {
@@ -68,6 +81,30 @@ fn Trial.run(edit self, step: Step) {
       is_in_range = removed(edit @current.flat, end, count) is not none
       expect @current.chain.dropped(end, count) == is_in_range
     }
+    :split(end, count) => {
+      split = match end {
+        :front => @current.chain.split_front(count)
+        :back => @current.chain.split_back(count)
+      }
+
+      flat = removed(edit @current.flat, end, count)
+      @keep(split, flat)
+    }
+    :slice(start, end) => {
+      sliced = @current.chain.slice(start, end)
+      flat: List<u8>? = @current.flat.slice(start, end)
+      @keep(sliced, flat)
+    }
+    :join(end) => {
+      Pair { chain, flat } = replace(edit @spare, Pair { chain: Chain() })
+      match end {
+        :front => @current.chain.prepend_chain(chain)
+        :back => @current.chain.append_chain(chain)
+      }
+
+      @current.flat = joined(end, @current.flat, flat)
+    }
+    :swap => swap(edit @current, edit @spare)
   }
 }
 
@@ -78,9 +115,10 @@ fn Pair.check_bytes(self) {
 }
 
 test "a chain agrees with a flat list" (steps: List<Step>) {
-  var trial = Trial { current: Pair { chain: Chain() } }
+  var trial = Trial { current: Pair { chain: Chain() }, spare: Pair { chain: Chain() } }
   for step in steps {
     trial.run(step)
     trial.current.check_bytes()
+    trial.spare.check_bytes()
   }
 }

@@ -26,3 +26,10 @@ pub fn Piece.drop_back(edit self, count: Size) {
 
   @end -= count
 }
+
+// Returns another piece with some of this one's bytes.
+pub fn Piece.part(self, start: Size, end: Size) -> Piece {
+  require start < end <= @size()
+
+  Piece { chunk: @chunk, start: @start + start, end: @start + end }
+}

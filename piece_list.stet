@@ -2,32 +2,62 @@
 
 import ./piece { Piece }
 
-pub type PieceList { pieces: Deque<Piece> = Deque(), pub readonly size: Size = 0 }
+// A position counts from a fixed origin and not from the front, so it stays right as pieces come
+// and go at either end. It's negative for a piece that was added before the origin.
+type Entry { position: Int, piece: Piece }
+
+pub type PieceList {
+  entries: Deque<Entry> = Deque(),
+  front_position: Int = 0,
+  pub readonly size: Size = 0,
+}
+
+// Where a byte is: the index of its piece, and its offset in that piece.
+pub data Place { index: Size, offset: Size }
 
 pub fn PieceList.new() -> PieceList { PieceList {} }
 
-pub fn PieceList.count(self) -> Size { @pieces.size }
+pub fn PieceList.count(self) -> Size { @entries.size }
 
 pub fn PieceList.piece(self, index: Int) -> read Piece {
   require 0 <= index < @count()
 
-  @pieces[index]
+  @entries[index].piece
+}
+
+// Finds the byte that's `at` bytes from the front, by a binary search.
+pub fn PieceList.locate(self, at: Int) -> Place {
+  require 0 <= at < @size
+
+  // Parsers mostly read near the front.
+  if at < @piece(0).size() { return Place { index: 0, offset: at } }
+
+  position = @front_position + at
+  var low = 0, high = @count()
+  while high - low > 1 {
+    middle = (low + high) / 2
+    if @entries[middle].position <= position { low = middle } else { high = middle }
+  }
+
+  Place { index: low, offset: position - @entries[low].position }
 }
 
 pub fn PieceList.push_back(edit self, take piece: Piece) {
+  position = @front_position + @size
   @size += piece.size()
-  @pieces.push_back(piece)
+  @entries.push_back(Entry { position, piece })
 }
 
 pub fn PieceList.push_front(edit self, take piece: Piece) {
+  @front_position -= piece.size()
   @size += piece.size()
-  @pieces.push_front(piece)
+  @entries.push_front(Entry { position: @front_position, piece })
 }
 
 pub fn PieceList.pop_back(edit self) -> Piece {
   require @size > 0
 
-  piece = @pieces.pop_back() else panic("a list with bytes has a piece")
+  Entry { piece, .. } = @entries.pop_back() else panic("a list with bytes has a piece")
   @size -= piece.size()
   piece
 }
@@ -35,7 +65,8 @@ pub fn PieceList.pop_back(edit self) -> Piece {
 pub fn PieceList.pop_front(edit self) -> Piece {
   require @size > 0
 
-  piece = @pieces.pop_front() else panic("a list with bytes has a piece")
+  Entry { piece, .. } = @entries.pop_front() else panic("a list with bytes has a piece")
+  @front_position += piece.size()
   @size -= piece.size()
   piece
 }
