@@ -3,10 +3,13 @@
 pub module
 
 import ./chunk
+import ./copier { Copier }
 import ./piece { Piece }
 import ./piece_list { PieceList }
+import ./policy
 
 pub type Chunk = chunk.Chunk
+pub type Policy = policy.Policy
 
 // A chain of `size` bytes was asked to drop `count`, which is negative or more than it has.
 pub data OutOfRange { count: Int, size: Size }
@@ -15,44 +18,53 @@ OutOfRange is Shown {
   fn text(self) -> Text { "can't drop {@count} bytes from a chain of {@size}" }
 }
 
-// A sequence of bytes, held as pieces of chunks.
-pub unique type Chain { pieces: PieceList }
+// A sequence of bytes, held as pieces of chunks. It's unique so that it's never copied unnoticed.
+// To get a second chain with the same bytes, use `slice`.
+pub unique type Chain { pieces: PieceList, copier: Copier }
 
-pub fn Chain.new() -> Chain { Chain { pieces: PieceList() } }
+pub fn Chain.new(copying: Policy = Policy {}) -> Chain {
+  Chain { pieces: PieceList(), copier: Copier(copying) }
+}
 
 // The number of live bytes, which are those that can be read.
 pub fn Chain.size(self) -> Size { @pieces.size }
 
 pub fn Chain.is_empty(self) -> Bool { @size() == 0 }
 
+// The number of bytes that have been copied for this chain, and for those that were joined to it.
+// A split or a slice starts with just the copies that it took to make it.
+pub fn Chain.copied(self) -> Int { @copier.copied }
+
 // The number of slices that it takes to list the whole chain.
 pub fn Chain.piece_count(self) -> Size { @pieces.count() }
 
 // Adds a chunk at the back, by reference.
 pub fn Chain.append(edit self, added: Chunk) {
-  if added.size() > 0 { @pieces.push_back(Piece.whole(added)) }
+  if added.size() > 0 { @add_back(Piece.whole(added)) }
 }
 
 // Adds a chunk at the front, by reference.
 pub fn Chain.prepend(edit self, added: Chunk) {
-  if added.size() > 0 { @pieces.push_front(Piece.whole(added)) }
+  if added.size() > 0 { @add_front(Piece.whole(added)) }
 }
 
 // Moves another chain's bytes to the back of this one.
 pub fn Chain.append_chain(edit self, take other: Chain) {
+  @copier.absorb(other.copier)
   while not other.is_empty() {
     decreases other.size()
 
-    @pieces.push_back(other.pieces.pop_front())
+    @add_back(@copier.admitted(other.pieces.pop_front()))
   }
 }
 
 // Moves another chain's bytes to the front of this one.
 pub fn Chain.prepend_chain(edit self, take other: Chain) {
+  @copier.absorb(other.copier)
   while not other.is_empty() {
     decreases other.size()
 
-    @pieces.push_front(other.pieces.pop_back())
+    @add_front(@copier.admitted(other.pieces.pop_back()))
   }
 }
 
@@ -81,7 +93,7 @@ pub fn Chain.advance(edit self, count: Int) fails OutOfRange {
     var piece = @pieces.pop_front()
     if piece.size() > left {
       piece.drop_front(left)
-      @pieces.push_front(piece)
+      @add_front(piece)
       return
     }
 
@@ -100,7 +112,7 @@ pub fn Chain.drop_back(edit self, count: Int) fails OutOfRange {
     var piece = @pieces.pop_back()
     if piece.size() > left {
       piece.drop_back(left)
-      @pieces.push_back(piece)
+      @add_back(piece)
       return
     }
 
@@ -112,18 +124,18 @@ pub fn Chain.drop_back(edit self, count: Int) fails OutOfRange {
 pub fn Chain.split_front(edit self, count: Int) -> Chain? {
   if not 0 <= count <= @size() { return none }
 
-  var front = Chain()
+  var front = Chain(@copier.policy)
   while front.size() < count {
     decreases count - front.size()
 
     wanted = count - front.size()
     var piece = @pieces.pop_front()
     if piece.size() <= wanted {
-      front.pieces.push_back(piece)
+      front.add_back(piece)
     } else {
-      front.pieces.push_back(piece.part(0, wanted))
+      front.add_back(front.copier.part(piece, 0, wanted))
       piece.drop_front(wanted)
-      @pieces.push_front(piece)
+      @add_front(piece)
     }
   }
 
@@ -134,18 +146,18 @@ pub fn Chain.split_front(edit self, count: Int) -> Chain? {
 pub fn Chain.split_back(edit self, count: Int) -> Chain? {
   if not 0 <= count <= @size() { return none }
 
-  var back = Chain()
+  var back = Chain(@copier.policy)
   while back.size() < count {
     decreases count - back.size()
 
     wanted = count - back.size()
     var piece = @pieces.pop_back()
     if piece.size() <= wanted {
-      back.pieces.push_front(piece)
+      back.add_front(piece)
     } else {
-      back.pieces.push_front(piece.part(piece.size() - wanted, piece.size()))
+      back.add_front(back.copier.part(piece, piece.size() - wanted, piece.size()))
       piece.drop_back(wanted)
-      @pieces.push_back(piece)
+      @add_back(piece)
     }
   }
 
@@ -156,7 +168,7 @@ pub fn Chain.split_back(edit self, count: Int) -> Chain? {
 pub fn Chain.slice(self, start: Int, end: Int) -> Chain? {
   if not 0 <= start <= end <= @size() { return none }
 
-  var part = Chain()
+  var part = Chain(@copier.policy)
   if start == end { return part }
 
   first = @pieces.locate(start)
@@ -165,8 +177,29 @@ pub fn Chain.slice(self, start: Int, end: Int) -> Chain? {
     if wanted == 0 { break }
     piece = @pieces.piece(index)
     offset = if index == first.index { first.offset } else { 0 }
-    part.pieces.push_back(piece.part(offset, min(offset + wanted, piece.size())))
+    part.add_back(part.copier.part(piece, offset, min(offset + wanted, piece.size())))
   }
 
   part
+}
+
+// Every piece that's new or has been trimmed goes in by add_back or add_front, so the policy holds
+// for the whole chain. One merge is enough, since it only makes the piece at the end larger.
+fn Chain.add_back(edit self, take piece: Piece) {
+  if @merges_at_back(piece.size()) { piece = @copier.merged(@pieces.pop_back(), piece) }
+  @pieces.push_back(piece)
+}
+
+fn Chain.add_front(edit self, take piece: Piece) {
+  if @merges_at_front(piece.size()) { piece = @copier.merged(piece, @pieces.pop_front()) }
+  @pieces.push_front(piece)
+}
+
+fn Chain.merges_at_back(self, size: Size) -> Bool {
+  count = @pieces.count()
+  count > 0 and @copier.policy.should_merge(@pieces.piece(count - 1).size(), size)
+}
+
+fn Chain.merges_at_front(self, size: Size) -> Bool {
+  @pieces.count() > 0 and @copier.policy.should_merge(size, @pieces.piece(0).size())
 }

@@ -5,18 +5,24 @@ type End = front | back
 // Counts stay near the sizes of the chunks, and go a little out of range on both sides.
 type Count = Int where -1 <= it <= 40
 type ChunkSize = Int where 0 <= it <= 24
+type Threshold = Int where 0 <= it <= 16
 
-// A split or a slice becomes the spare chain, and a join uses that up.
+// A split or a slice becomes the spare chain, and a join uses that up and leaves an empty one
+// that may have another policy.
 type Step =
   | add_chunk(End, ChunkSize)
   | drop(End, Count)
   | split(End, Count)
   | slice(Count, Count)
-  | join(End)
+  | join(End, Threshold)
   | swap
 
 // A chain, and the flat list that it has to agree with.
-type Pair { chain: Chain, flat: List<u8> = [] }
+type Pair { chain: Chain, flat: List<u8>, threshold: Threshold }
+
+fn Pair.new(threshold: Threshold) -> Pair {
+  Pair { chain: Chain(Policy { copy_threshold: threshold }), flat: [], threshold }
+}
 
 type Trial { current: Pair, spare: Pair, bytes_made: Int = 0 }
 
@@ -68,7 +74,7 @@ fn Chain.dropped(edit self, end: End, count: Int) -> Bool {
 // Makes a split or a slice the spare, once it's known to exist exactly when its flat list does.
 fn Trial.keep(edit self, take chain: Chain?, take flat: List<u8>?) {
   expect (chain is none) == (flat is none)
-  @spare = Pair { chain: chain else return, flat: flat else return }
+  @spare = Pair { chain: chain else return, flat: flat else return, threshold: @current.threshold }
 }
 
 fn Trial.run(edit self, step: Step) {
@@ -95,8 +101,8 @@ fn Trial.run(edit self, step: Step) {
       flat: List<u8>? = @current.flat.slice(start, end)
       @keep(sliced, flat)
     }
-    :join(end) => {
-      Pair { chain, flat } = replace(edit @spare, Pair { chain: Chain() })
+    :join(end, next_threshold) => {
+      Pair { chain, flat, .. } = replace(edit @spare, Pair(next_threshold))
       match end {
         :front => @current.chain.prepend_chain(chain)
         :back => @current.chain.append_chain(chain)
@@ -114,11 +120,23 @@ fn Pair.check_bytes(self) {
   expect slices.all(bytes => not bytes.is_empty())
 }
 
-test "a chain agrees with a flat list" (steps: List<Step>) {
-  var trial = Trial { current: Pair { chain: Chain() }, spare: Pair { chain: Chain() } }
+fn Pair.check_neighbors(self) {
+  slices = @chain.slices(@chain.piece_count())
+  for index in 1..slices.size {
+    expect slices[index - 1].size + slices[index].size > @threshold
+  }
+}
+
+fn Pair.check(self) {
+  @check_bytes()
+  @check_neighbors()
+}
+
+test "a chain agrees with a flat list" (threshold: Threshold, steps: List<Step>) {
+  var trial = Trial { current: Pair(threshold), spare: Pair(threshold) }
   for step in steps {
     trial.run(step)
-    trial.current.check_bytes()
-    trial.spare.check_bytes()
+    trial.current.check()
+    trial.spare.check()
   }
 }

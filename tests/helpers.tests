@@ -1,9 +1,10 @@
-import chunkchain { Chain, Chunk }
+import chunkchain { Chain, Chunk, Policy }
 
 pub fn chunk_of(text: Str) -> Chunk { Chunk(copy text.bytes) }
 
-pub fn chain_of(parts: [Str]) -> Chain {
-  var chain = Chain()
+// By default nothing is merged, so there's a seam after each part.
+pub fn chain_of(parts: [Str], copy_threshold: Size = 0) -> Chain {
+  var chain = Chain(Policy { copy_threshold })
   for part in parts { chain.append(chunk_of(part)) }
   chain
 }

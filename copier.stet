@@ -1,0 +1,67 @@
+// Makes and counts a chain's copies. No other module calls a function that copies a piece's bytes.
+
+import ./piece { Piece }
+import ./policy { Policy }
+
+pub type Copier { pub readonly policy: Policy, pub readonly copied: Int = 0 }
+
+pub fn Copier.new(policy: Policy) -> Copier { Copier { policy } }
+
+// Takes over the count of a chain that's been joined to this one.
+pub fn Copier.absorb(edit self, other: Copier) { @copied += other.copied }
+
+pub fn Copier.copy_of(
+  edit self,
+  bytes: [u8],
+  room_before: Size = 0,
+  room_after: Size = 0,
+) -> Piece {
+  require bytes.size > 0
+
+  @copied += bytes.size
+  Piece.copy_of(bytes, room_before, room_after)
+}
+
+// Copies bytes to the front of a piece, which first moves to a new buffer if it has no room.
+pub fn Copier.prepend(edit self, edit piece: Piece, bytes: [u8]) {
+  @copied += bytes.size
+  if piece.grow_front(bytes) { return }
+
+  spare = @policy.spare_room(piece.size() + bytes.size)
+  piece = @copy_of(piece.bytes(), spare + bytes.size, spare)
+  if not piece.grow_front(bytes) { panic("the new buffer has room") }
+}
+
+// Copies bytes to the back of a piece, which first moves to a new buffer if it has no room.
+pub fn Copier.append(edit self, edit piece: Piece, bytes: [u8]) {
+  @copied += bytes.size
+  if piece.grow_back(bytes) { return }
+
+  spare = @policy.spare_room(piece.size() + bytes.size)
+  piece = @copy_of(piece.bytes(), spare, bytes.size + spare)
+  if not piece.grow_back(bytes) { panic("the new buffer has room") }
+}
+
+// Makes one piece out of two, by copying the smaller to the larger.
+pub fn Copier.merged(edit self, take first: Piece, take second: Piece) -> Piece {
+  if first.size() >= second.size() {
+    @append(edit first, second.bytes())
+    first
+  } else {
+    @prepend(edit second, first.bytes())
+    second
+  }
+}
+
+// Returns some of a piece's bytes, which are copied only if they're in a buffer.
+pub fn Copier.part(edit self, piece: Piece, start: Size, end: Size) -> Piece {
+  require start < end <= piece.size()
+
+  piece.shared_part(start, end) else @copy_of(piece.bytes()[start..end])
+}
+
+// Readies a piece from outside the chain. A split would have to copy from a buffer, so only a
+// small piece may stay in one.
+pub fn Copier.admitted(self, take piece: Piece) -> Piece {
+  if @policy.is_small(piece.size()) { piece } else { piece.frozen() }
+}

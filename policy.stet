@@ -1,0 +1,17 @@
+// When a chain copies bytes without being asked to.
+
+pub data Policy {
+  // A piece of up to this many bytes may be copied. With 0, nothing is copied unless you ask.
+  copy_threshold: Size = 256,
+}
+
+internal fn Policy.is_small(self, size: Size) -> Bool { size <= @copy_threshold }
+
+// Two neighbors are merged if the result is still small, so that it can be copied in its turn.
+internal fn Policy.should_merge(self, first: Size, second: Size) -> Bool {
+  first + second <= @copy_threshold
+}
+
+// The room to leave on each side of a merged piece. It grows with the piece, so that a run of tiny
+// additions moves the piece only a few times. A buffer is at most twice the threshold.
+internal fn Policy.spare_room(self, size: Size) -> Size { min(size + 16, @copy_threshold / 2) }
