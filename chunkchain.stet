@@ -31,6 +31,11 @@ pub fn Chain.size(self) -> Size { @pieces.size }
 
 pub fn Chain.is_empty(self) -> Bool { @size() == 0 }
 
+// The number of bytes that this chain keeps alive: the whole of each chunk that it refers to,
+// counted once, and the whole of each buffer that it has copied small pieces to. It can be less
+// than the size if the chain has the same bytes twice. This visits every piece.
+pub fn Chain.retained(self) -> Size { @pieces.storage_size() }
+
 // The number of bytes that have been copied for this chain, and for those that were joined to it.
 // A split or a slice starts with just the copies that it took to make it.
 pub fn Chain.copied(self) -> Int { @copier.copied }
@@ -49,7 +54,7 @@ pub fn Chain.prepend(edit self, added: Chunk) {
 }
 
 // Moves another chain's bytes to the back of this one.
-pub fn Chain.append_chain(edit self, take other: Chain) {
+pub fn Chain.append_chain(edit self, take other: Chain) uses Random {
   @copier.absorb(other.copier)
   while not other.is_empty() {
     decreases other.size()
@@ -59,7 +64,7 @@ pub fn Chain.append_chain(edit self, take other: Chain) {
 }
 
 // Moves another chain's bytes to the front of this one.
-pub fn Chain.prepend_chain(edit self, take other: Chain) {
+pub fn Chain.prepend_chain(edit self, take other: Chain) uses Random {
   @copier.absorb(other.copier)
   while not other.is_empty() {
     decreases other.size()

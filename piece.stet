@@ -1,6 +1,6 @@
 // A run of bytes that are next to each other in memory.
 
-import ./chunk { Chunk }
+import ./chunk { Chunk, ChunkId }
 
 // A buffer belongs to one piece, which may grow into the room on either side of its bytes.
 type Storage = chunk(Chunk) | buffer(List<u8>)
@@ -38,6 +38,15 @@ pub fn Piece.copy_of(bytes: [u8], room_before: Size, room_after: Size) -> Piece 
 pub fn Piece.size(self) -> Size { @end - @start }
 
 pub fn Piece.bytes(self) -> [u8] { @storage.bytes()[@start..@end] }
+
+// The size of the chunk or the buffer that this piece keeps alive.
+pub fn Piece.storage_size(self) -> Size { @storage.bytes().size }
+
+// Returns none for a piece that has its own buffer.
+pub fn Piece.chunk_id(self) -> ChunkId? {
+  :chunk(chunk) = @storage else return none
+  chunk.id()
+}
 
 pub fn Piece.drop_front(edit self, count: Size) {
   require count < @size()

@@ -1,5 +1,6 @@
 // Pieces in order. This module keeps track of where each one is, and never copies their bytes.
 
+import ./chunk { ChunkId }
 import ./piece { Piece }
 
 // A position counts from a fixed origin and not from the front, so it stays right as pieces come
@@ -23,6 +24,17 @@ pub fn PieceList.piece(self, index: Int) -> read Piece {
   require 0 <= index < @count()
 
   @entries[index].piece
+}
+
+// The total size of the storage that the pieces keep alive, with each chunk counted once.
+pub fn PieceList.storage_size(self) -> Size {
+  var total = 0, seen = Set<ChunkId>()
+  for entry in @entries {
+    if entry.piece.chunk_id() is some(id) and not seen.add(id) { continue }
+    total += entry.piece.storage_size()
+  }
+
+  total
 }
 
 // Finds the byte that's `at` bytes from the front, by a binary search.
