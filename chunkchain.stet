@@ -8,6 +8,8 @@ import ./piece { Piece }
 import ./piece_list { PieceList }
 import ./policy
 
+pub type HugeRatio = policy.HugeRatio
+
 pub type Chunk = chunk.Chunk
 pub type Policy = policy.Policy
 
@@ -192,12 +194,12 @@ pub fn Chain.slice(self, start: Int, end: Int) -> Chain? {
 // for the whole chain. One merge is enough, since it only makes the piece at the end larger.
 fn Chain.add_back(edit self, take piece: Piece) {
   if @merges_at_back(piece.size()) { piece = @copier.merged(@pieces.pop_back(), piece) }
-  @pieces.push_back(piece)
+  @pieces.push_back(@copier.unpinned(piece))
 }
 
 fn Chain.add_front(edit self, take piece: Piece) {
   if @merges_at_front(piece.size()) { piece = @copier.merged(piece, @pieces.pop_front()) }
-  @pieces.push_front(piece)
+  @pieces.push_front(@copier.unpinned(piece))
 }
 
 fn Chain.merges_at_back(self, size: Size) -> Bool {

@@ -60,6 +60,15 @@ pub fn Copier.part(edit self, piece: Piece, start: Size, end: Size) -> Piece {
   piece.shared_part(start, end) else @copy_of(piece.bytes()[start..end])
 }
 
+// Copies a sliver out of its chunk, and returns any other piece as it is.
+pub fn Copier.unpinned(edit self, take piece: Piece) -> Piece {
+  if @policy.is_sliver(piece.size(), piece.storage_size()) {
+    @copy_of(piece.bytes())
+  } else {
+    piece
+  }
+}
+
 // Readies a piece from outside the chain. A split would have to copy from a buffer, so only a
 // small piece may stay in one.
 pub fn Copier.admitted(self, take piece: Piece) -> Piece {

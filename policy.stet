@@ -1,8 +1,13 @@
 // When a chain copies bytes without being asked to.
 
+// The lower limit keeps a chain's own buffers from counting as huge.
+pub type HugeRatio = Int where it >= 3
+
 pub data Policy {
   // A piece of up to this many bytes may be copied. With 0, nothing is copied unless you ask.
   copy_threshold: Size = 256,
+  // A chunk is huge if it's at least this many times the threshold.
+  huge_ratio: HugeRatio = 64,
 }
 
 internal fn Policy.is_small(self, size: Size) -> Bool { size <= @copy_threshold }
@@ -10,6 +15,11 @@ internal fn Policy.is_small(self, size: Size) -> Bool { size <= @copy_threshold 
 // Two neighbors are merged if the result is still small, so that it can be copied in its turn.
 internal fn Policy.should_merge(self, first: Size, second: Size) -> Bool {
   first + second <= @copy_threshold
+}
+
+// A sliver is a small piece of a huge chunk. This divides, since a product could overflow.
+internal fn Policy.is_sliver(self, size: Size, storage_size: Size) -> Bool {
+  @is_small(size) and storage_size / @huge_ratio >= @copy_threshold
 }
 
 // The room to leave on each side of a merged piece. It grows with the piece, so that a run of tiny

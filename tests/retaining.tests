@@ -1,4 +1,4 @@
-import chunkchain { Chain, Chunk }
+import chunkchain { Chain, Chunk, Policy }
 import ./helpers { chain_of, chunk_of }
 
 fn zeros(size: Size) -> Chunk { Chunk(List.filled(size, u8(0))) }
@@ -37,4 +37,53 @@ test "a payload that's cut into frames and put together again counts once" {
 test "a merged piece retains its whole buffer, and not the chunks that it came from" {
   chain = chain_of(["abc", "de"], copy_threshold: 8)
   expect chain.retained() == 4 + 5 + 4
+}
+
+type Cut = advance | drop_back | split_front | split_back | slice
+
+// Returns a chain that has only `kept` bytes of a chunk.
+fn remnant(chunk_size: Size, kept: Size, cut: Cut) -> Chain {
+  var chain = Chain()
+  chain.append(zeros(chunk_size))
+  match cut {
+    :advance => chain.advance(chunk_size - kept)
+    :drop_back => chain.drop_back(chunk_size - kept)
+    :split_front => return chain.split_front(kept) else panic("it's in range")
+    :split_back => return chain.split_back(kept) else panic("it's in range")
+    :slice => return chain.slice(100, 100 + kept) else panic("it's in range")
+  }
+
+  chain
+}
+
+test "a sliver is copied out of a huge chunk, however it was cut" {
+  kept = each(1, 256)
+  sliver = remnant(16_384, kept, each(Cut.all))
+  expect sliver.size() == kept and sliver.retained() == kept and sliver.copied() == kept
+}
+
+test "a piece above the threshold stays in a huge chunk" {
+  piece = remnant(1_000_000, 257, each(Cut.all))
+  expect piece.size() == 257 and piece.retained() == 1_000_000 and piece.copied() == 0
+}
+
+test "a small piece stays in a chunk that isn't huge" {
+  piece = remnant(16_383, 1, each(Cut.all))
+  expect piece.size() == 1 and piece.retained() == 16_383 and piece.copied() == 0
+}
+
+test "what a split leaves behind can be a sliver too" {
+  var chain = Chain()
+  chain.append(zeros(20_000))
+  message = try chain.split_front(19_990)
+  expect chain.retained() == 10 and chain.copied() == 10
+  expect message.retained() == 20_000 and message.copied() == 0
+}
+
+test "the largest policy doesn't overflow" {
+  var chain = Chain(Policy { copy_threshold: 1 << 56, huge_ratio: Int.max_value() })
+  chain.append(zeros(1000))
+  chain.append(zeros(1000))
+  chain.advance(1)
+  expect chain.size() == 1999 and chain.piece_count() == 1 and chain.copied() == 2000
 }
