@@ -2,10 +2,12 @@
 
 pub module
 
+part integers
+
 import ./chunk
 import ./copier { Copier }
 import ./piece { Piece }
-import ./piece_list { PieceList }
+import ./piece_list { PieceList, Place }
 import ./policy
 
 pub type HugeRatio = policy.HugeRatio

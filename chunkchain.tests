@@ -139,6 +139,7 @@ fn Pair.check_bytes(self) {
   slices = @chain.slices(@chain.piece_count())
   expect concat(slices) == @flat() and @chain.size() == @cells.size
   expect slices.all(bytes => not bytes.is_empty())
+  for at in -1..=@cells.size { expect @chain.get(at) == @cells.get(at)?.byte }
 }
 
 // No two neighbors are small together, and no small piece keeps a huge chunk alive.

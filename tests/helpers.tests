@@ -13,3 +13,16 @@ pub fn chain_of(parts: [Str], copy_threshold: Size = 0) -> Chain {
 pub fn show(slices: [[u8]]) -> Text { slices.map(bytes => bytes.utf8_lossy()).join("|") }
 
 pub fn shown(chain: Chain) -> Text { show(chain.slices(chain.piece_count())) }
+
+// Makes a chain that has a seam after byte n if bit n of `seams` is set, starting over at 64.
+pub fn cut_up(bytes: [u8], seams: Int) -> Chain {
+  var chain = Chain(Policy { copy_threshold: 0 }), start = 0
+  for at in 0..bytes.size {
+    if at == bytes.size - 1 or ((seams >> (at % 64)) & 1) == 1 {
+      chain.append(Chunk(copy bytes[start..at + 1]))
+      start = at + 1
+    }
+  }
+
+  chain
+}
