@@ -2,10 +2,11 @@
 
 pub module
 
-part integers
+part integers, searching
 
 import ./chunk
 import ./copier { Copier }
+import ./matcher { Matcher }
 import ./piece { Piece }
 import ./piece_list { PieceList, Place }
 import ./policy

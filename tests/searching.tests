@@ -1,0 +1,60 @@
+import chunkchain { Chain }
+import ./helpers { chain_of, cut_up }
+
+test "a needle is found across several seams" {
+  chain = chain_of(["GET /\r", "\nHost: a\r", "\n", "\r", "\nbody"])
+  expect chain.find_bytes("\r\n\r\n") == 14 and chain.find_bytes("\r\n\r\n", 15) is none
+  expect chain.find('\n') == 6 and chain.find('\n', 7) == 15 and chain.find('z') is none
+  expect chain.starts_with("GET /\r\nH") and not chain.starts_with("GET /\r\nh")
+}
+
+test "a start may be anywhere" {
+  chain = chain_of(["ab", "c"])
+  expect chain.find('a', Int.min_value()) == 0 and chain.find_bytes("bc", Int.min_value()) == 1
+  expect chain.find('c', Int.max_value()) is none and chain.find_bytes("", Int.max_value()) is none
+  expect chain.find_bytes("", 3) == 3 and chain.find_bytes("", 4) is none
+  expect Chain().find_bytes("") == 0 and Chain().starts_with("") and not Chain().starts_with("a")
+}
+
+fn plain_find(flat: [u8], needle: [u8], start: Int) -> Int? {
+  for at in 0..=flat.size {
+    if at >= start and flat[at..].starts_with(needle) { return at }
+  }
+
+  none
+}
+
+fn check_searches(chain: Chain, flat: [u8], needle: [u8], start: Int) {
+  expect chain.find_bytes(needle, start) == plain_find(flat, needle, start)
+  expect chain.starts_with(needle) == flat.starts_with(needle)
+  if needle is [byte] {
+    expect chain.find(byte, start) == plain_find(flat, needle, start)
+  }
+}
+
+// Spells a number's bits in two letters, after its leading 1, so 1..2^(n + 1) gives every word of
+// up to n letters. With so few letters, partial matches often overlap.
+fn word(number: Int) -> List<u8> {
+  List.filled_by(number.bit_width() - 1, at => u8('a' + ((number >> at) & 1)))
+}
+
+test "every short needle, in every short text, with every set of seams" {
+  flat = word(each(1..1 << 7))
+  needles = List.filled_by(31, index => word(index + 1))
+  for seams in 0..1 << max(flat.size - 1, 0) {
+    chain = cut_up(flat, seams)
+    for needle in needles { check_searches(chain, flat, needle, 0) }
+  }
+}
+
+test "a needle that's taken from the text, from every start" (
+  letters: u32,
+  seams: Int,
+  needle_start: u8,
+  needle_size: u8,
+) {
+  flat = word(Int(letters) + (1 << 32))
+  chain = cut_up(flat, seams)
+  needle = flat[needle_start % 32..].first_items(needle_size % 16)
+  for start in -1..=flat.size + 1 { check_searches(chain, flat, needle, start) }
+}
