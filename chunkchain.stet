@@ -2,7 +2,7 @@
 
 pub module
 
-part integers, searching
+part copying, integers, searching
 
 import ./chunk
 import ./copier { Copier }
@@ -16,11 +16,11 @@ pub type HugeRatio = policy.HugeRatio
 pub type Chunk = chunk.Chunk
 pub type Policy = policy.Policy
 
-// A chain of `size` bytes was asked to drop `count`, which is negative or more than it has.
+// A chain of `size` bytes was asked for `count`, which is negative or more than it has.
 pub data OutOfRange { count: Int, size: Size }
 
 OutOfRange is Shown {
-  fn text(self) -> Text { "can't drop {@count} bytes from a chain of {@size}" }
+  fn text(self) -> Text { "asked for {@count} bytes of a chain that has {@size}" }
 }
 
 // A sequence of bytes, held as pieces of chunks. It's unique so that it's never copied unnoticed.
@@ -78,6 +78,11 @@ pub fn Chain.prepend_chain(edit self, take other: Chain) uses Random {
   }
 }
 
+// The bytes up to the first seam. It's empty only if the chain is.
+pub fn Chain.front(self) -> [u8] {
+  if @is_empty() { [] } else { @pieces.piece(0).bytes() }
+}
+
 // Lists the front of the chain for a gathering write, as at most max_count slices that hold at most
 // max_bytes between them. None of the slices is empty.
 pub fn Chain.slices(self, max_count: Size, max_bytes: Size? = none) -> List<[u8]> {
@@ -95,6 +100,11 @@ pub fn Chain.slices(self, max_count: Size, max_bytes: Size? = none) -> List<[u8]
 // Drops the first count bytes, such as those that a write has accepted.
 pub fn Chain.advance(edit self, count: Int) fails OutOfRange {
   if not 0 <= count <= @size() { fail OutOfRange { count, size: @size() } }
+  @drop_front(count)
+}
+
+fn Chain.drop_front(edit self, count: Size) {
+  require count <= @size()
 
   var left = count
   while left > 0 {

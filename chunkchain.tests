@@ -18,10 +18,14 @@ const huge_ratio = 3
 type Step =
   | add_chunk(End, ChunkSize)
   | add_last_chunk_again(End)
+  | add_copy(End, ChunkSize)
   | drop(End, Count)
   | split(End, Count)
   | slice(Count, Count)
   | join(End, Threshold)
+  | make_contiguous(Count)
+  | compact
+  | to_list
   | swap
 
 // A byte of the flat list. Its home is the index of the chunk that it came in, or none once it's
@@ -76,6 +80,37 @@ fn Trial.add_last_chunk(edit self, end: End) {
   @current.add_cells(end, cells)
 }
 
+fn Pair.add_copy(edit self, end: End, bytes: [u8]) {
+  match end {
+    :front => @chain.prepend_copy(bytes)
+    :back => @chain.append_copy(bytes)
+  }
+
+  @add_cells(end, bytes.map(byte => Cell { byte, home: none }))
+}
+
+// The user has asked for the first count bytes to be copied, whatever pieces they're in.
+fn Pair.forget_homes(edit self, count: Size) {
+  for edit cell in @cells[..count] { cell.home = none }
+}
+
+fn Pair.make_contiguous(edit self, count: Int) {
+  if count < 0 or count > @cells.size {
+    expect @chain.make_contiguous(count) fails OutOfRange { .. }
+    return
+  }
+
+  if @chain.front().size < count { @forget_homes(count) }
+  @chain.make_contiguous(count)
+  expect @chain.front().starts_with(@flat()[..count])
+}
+
+fn Pair.compact(edit self) {
+  if @chain.retained() > @cells.size { @forget_homes(@cells.size) }
+  @chain.compact()
+  expect @chain.retained() <= @cells.size
+}
+
 // Returns whether the chain accepted the count.
 fn Chain.dropped(edit self, end: End, count: Int) -> Bool {
   match end {
@@ -104,6 +139,10 @@ fn Trial.run(edit self, step: Step) {
       @add_last_chunk(end)
     }
     :add_last_chunk_again(end) => @add_last_chunk(end)
+    :add_copy(end, size) => {
+      bytes = @fresh_bytes(size)
+      @current.add_copy(end, bytes)
+    }
     :drop(end, count) => {
       is_in_range = @current.remove_cells(end, count) is not none
       expect @current.chain.dropped(end, count) == is_in_range
@@ -131,6 +170,9 @@ fn Trial.run(edit self, step: Step) {
 
       @current.add_cells(end, cells)
     }
+    :make_contiguous(count) => @current.make_contiguous(count)
+    :compact => @current.compact()
+    :to_list => expect @current.chain.to_list() == @current.flat()
     :swap => swap(edit @current, edit @spare)
   }
 }
@@ -231,7 +273,7 @@ test "a chain agrees with a flat list over a long run" (seed: u8) with chunkchai
 fn random_step(edit rng: random.Rng, size: Size) -> Step {
   end = End.all[rng.below(2)]
   count = rng.below(min(size, 40) + 1)
-  match rng.below(12) {
+  match rng.below(16) {
     0 => :add_last_chunk_again(end)
     1 => :drop(end, count)
     2 => :split(end, count)
@@ -239,6 +281,8 @@ fn random_step(edit rng: random.Rng, size: Size) -> Step {
     4 | 5 => :join(end, rng.below(17))
     6 => :swap
     7 | 8 => :add_chunk(end, rng.below(33))
+    9 | 10 => :add_copy(end, rng.below(20))
+    11 => if rng.below(8) == 0 { :compact } else { :make_contiguous(count) }
     else => :add_chunk(end, rng.below(4))
   }
 }

@@ -1,6 +1,7 @@
 // Makes and counts a chain's copies. No other module calls a function that copies a piece's bytes.
 
 import ./piece { Piece }
+import ./piece_list { PieceList }
 import ./policy { Policy }
 
 pub type Copier { pub readonly policy: Policy, pub readonly copied: Int = 0 }
@@ -20,6 +21,21 @@ pub fn Copier.copy_of(
 
   @copied += bytes.size
   Piece.copy_of(bytes, room_before, room_after)
+}
+
+// Copies the first count bytes of some pieces to one list.
+pub fn Copier.concatenated(edit self, pieces: PieceList, count: Size) -> List<u8> {
+  require count <= pieces.size
+
+  var bytes = List<u8>()
+  bytes.reserve_exact(count)
+  for index in 0..pieces.count() {
+    if bytes.size == count { break }
+    bytes.extend(pieces.piece(index).bytes().first_items(count - bytes.size))
+  }
+
+  @copied += bytes.size
+  bytes
 }
 
 // Copies bytes to the front of a piece, which first moves to a new buffer if it has no room.

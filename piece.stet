@@ -22,6 +22,13 @@ pub fn Piece.whole(chunk: Chunk) -> Piece {
   Piece { storage: :chunk(chunk), start: 0, end: chunk.size() }
 }
 
+pub fn Piece.in_buffer(take buffer: List<u8>) -> Piece {
+  require buffer.size > 0
+
+  end = buffer.size
+  Piece { storage: :buffer(buffer), start: 0, end }
+}
+
 // Copies bytes into a new buffer, with some room on each side.
 pub fn Piece.copy_of(bytes: [u8], room_before: Size, room_after: Size) -> Piece {
   require bytes.size > 0

@@ -29,7 +29,7 @@ test "a count that's out of range drops nothing" {
 }
 
 test "a refusal says what was asked for" {
-  expect "{OutOfRange { count: 9, size: 8 }}" == "can't drop 9 bytes from a chain of 8"
+  expect "{OutOfRange { count: 9, size: 8 }}" == "asked for 9 bytes of a chain that has 8"
 }
 
 test "a chain can be split at either end, and joined again" {

@@ -1,0 +1,52 @@
+// The copies that a user asks for. They may be of any size, and each adds to `copied`.
+
+part of chunkchain
+
+// Adds a copy of some bytes at the back. For a few bytes, that's faster than making a Chunk.
+pub fn Chain.append_copy(edit self, bytes: [u8]) uses Random {
+  if bytes.is_empty() { return }
+  if @merges_at_back(bytes.size) {
+    var last = @pieces.pop_back()
+    @copier.append(edit last, bytes)
+    @pieces.push_back(last)
+  } else {
+    piece = @copier.copy_of(bytes)
+    @add_back(@copier.admitted(piece))
+  }
+}
+
+// Adds a copy of some bytes at the front, such as a header.
+pub fn Chain.prepend_copy(edit self, bytes: [u8]) uses Random {
+  if bytes.is_empty() { return }
+  if @merges_at_front(bytes.size) {
+    var first = @pieces.pop_front()
+    @copier.prepend(edit first, bytes)
+    @pieces.push_front(first)
+  } else {
+    piece = @copier.copy_of(bytes)
+    @add_front(@copier.admitted(piece))
+  }
+}
+
+// Returns a copy of all the bytes. It edits the chain only to count them.
+pub fn Chain.to_list(edit self) -> List<u8> { @copier.concatenated(@pieces, @size()) }
+
+// Makes `front` at least count bytes long. They're copied only if there's a seam among them.
+pub fn Chain.make_contiguous(edit self, count: Int) fails OutOfRange uses Random {
+  if not 0 <= count <= @size() { fail OutOfRange { count, size: @size() } }
+  if @front().size < count { @replace_front_with_copy(count) }
+}
+
+// If the chain retains more bytes than are live, copies it to one piece that retains just those.
+// This is the way to free a huge chunk that's held by a piece above the threshold.
+pub fn Chain.compact(edit self) uses Random {
+  if @retained() > @size() { @replace_front_with_copy(@size()) }
+}
+
+fn Chain.replace_front_with_copy(edit self, count: Size) {
+  require 0 < count <= @size()
+
+  bytes = @copier.concatenated(@pieces, count)
+  @drop_front(count)
+  @add_front(@copier.admitted(Piece.in_buffer(bytes)))
+}
