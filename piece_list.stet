@@ -37,7 +37,7 @@ pub fn PieceList.storage_size(self) -> Size {
   total
 }
 
-// Finds the byte that's `at` bytes from the front, by a binary search.
+// Finds the byte that's `at` bytes from the front, in at most logarithmic time.
 pub fn PieceList.locate(self, at: Int) -> Place {
   require 0 <= at < @size
 
@@ -45,7 +45,20 @@ pub fn PieceList.locate(self, at: Int) -> Place {
   if at < @piece(0).size() { return Place { index: 0, offset: at } }
 
   position = @front_position + at
-  var low = 0, high = @count()
+
+  // Pieces tend to be of like sizes, so start where the byte would be if they were all equal, and
+  // widen the range until it has the byte. On a long list that saves most of the cache misses.
+  var low = at / @size.ceil_div(@count()), high = low + 1, stride = 1
+  while @entries[low].position > position {
+    (low, high) = (max(low - stride, 0), low)
+    stride *= 2
+  }
+
+  while high < @count() and @entries[high].position <= position {
+    (low, high) = (high, min(high + stride, @count()))
+    stride *= 2
+  }
+
   while high - low > 1 {
     middle = (low + high) / 2
     if @entries[middle].position <= position { low = middle } else { high = middle }

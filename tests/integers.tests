@@ -1,4 +1,4 @@
-import chunkchain { ByteOrder, Chain, Chunk, Policy, Width }
+import chunkchain { ByteOrder, Chain, Chunk, Width }
 import ./helpers { cut_up }
 
 const sample: [u8] = [0x01, 0x02, 0x03, 0x04, 0x85, 0x86, 0x87, 0x88, 0xff, 0xfe]
@@ -55,4 +55,13 @@ test "every width agrees with plain arithmetic" (
     expect chain.signed(at, width, order)
       == Int(if value < range / 2 { value } else { value - range })
   }
+}
+
+test "every byte is found among pieces of very uneven sizes" {
+  flat = List.filled_by(3000, at => u8(at % 251))
+  long_start = each(0, 500, 1000)
+  var chain = cut_up(flat[..long_start], seams: -1)
+  chain.append(Chunk(copy flat[long_start..long_start + 2000]))
+  chain.append_chain(cut_up(flat[long_start + 2000..], seams: -1))
+  for at, byte in flat { expect chain.get(at) == byte }
 }
