@@ -1,4 +1,5 @@
-import chunkchain { Chain }
+import chunkchain { Chain, Chunk }
+import sim
 import ./helpers { chain_of, chunk_of, shown }
 
 test "neighbors are merged if they fit in the threshold together, and not otherwise" {
@@ -64,4 +65,22 @@ test "single bytes are copied a few times each, whichever end they come and go a
 
   expect chain.copied() <= 4 * 5_000
   expect chain.piece_count() <= chain.size() / 256 + 2
+}
+
+// This asks the allocator, so it would notice a copy that the chain didn't count.
+test "nothing that's done to a large payload allocates enough to copy it" {
+  var payload = List.filled(1 << 20, u8(7)), chain = Chain()
+  allocated = sim.bytes_allocated(() => {
+    chain.append(Chunk(payload.take()))
+    chain.prepend_copy("head")
+    chain.append_chain(chain.slice(100_000, 900_000) else panic("it's in range"))
+    chain.append_chain(chain.split_front(300_000) else panic("it's in range"))
+    chain.prepend_chain(chain.split_back(200_000) else panic("it's in range"))
+    chain.advance(50_000)
+    chain.drop_back(50_000)
+    chain.make_contiguous(100_000)
+    expect chain.slices(16).size == 5 and chain.find_bytes("head") is not none
+  })
+
+  expect allocated < 20_000 and chain.copied() == 4 and chain.retained() == (1 << 20) + 4
 }
