@@ -27,12 +27,21 @@ OutOfRange is Shown {
 // To get a second chain with the same bytes, use `slice`.
 pub unique type Chain { pieces: PieceList, copier: Copier }
 
+// The chain's bytes as one flat array, in terms of which its claims are written.
+pub spec fn Chain.contents(self) -> [u8] { @pieces.contents() }
+
 pub fn Chain.new(copying: Policy = Policy {}) -> Chain {
+  claim result.contents() == []
+
   Chain { pieces: PieceList(), copier: Copier(copying) }
 }
 
 // The number of live bytes, which are those that can be read.
-pub fn Chain.size(self) -> Size { @pieces.size }
+pub fn Chain.size(self) -> Size {
+  claim result == @contents().size
+
+  @pieces.size
+}
 
 pub fn Chain.is_empty(self) -> Bool { @size() == 0 }
 
@@ -50,18 +59,25 @@ pub fn Chain.piece_count(self) -> Size { @pieces.count() }
 
 // Adds a chunk at the back, by reference.
 pub fn Chain.append(edit self, added: Chunk) {
+  claim @contents() == old @contents() + added.bytes()
+
   if added.size() > 0 { @add_back(Piece.whole(added)) }
 }
 
 // Adds a chunk at the front, by reference.
 pub fn Chain.prepend(edit self, added: Chunk) {
+  claim @contents() == added.bytes() + old @contents()
+
   if added.size() > 0 { @add_front(Piece.whole(added)) }
 }
 
 // Moves another chain's bytes to the back of this one.
 pub fn Chain.append_chain(edit self, take other: Chain) uses Random {
+  claim @contents() == old @contents() + old other.contents()
+
   @copier.absorb(other.copier)
   while not other.is_empty() {
+    invariant @contents() + other.contents() == old @contents() + old other.contents()
     decreases other.size()
 
     @add_back(@copier.admitted(other.pieces.pop_front()))
@@ -70,8 +86,11 @@ pub fn Chain.append_chain(edit self, take other: Chain) uses Random {
 
 // Moves another chain's bytes to the front of this one.
 pub fn Chain.prepend_chain(edit self, take other: Chain) uses Random {
+  claim @contents() == old other.contents() + old @contents()
+
   @copier.absorb(other.copier)
   while not other.is_empty() {
+    invariant other.contents() + @contents() == old other.contents() + old @contents()
     decreases other.size()
 
     @add_front(@copier.admitted(other.pieces.pop_back()))
@@ -80,14 +99,31 @@ pub fn Chain.prepend_chain(edit self, take other: Chain) uses Random {
 
 // The bytes up to the first seam. It's empty only if the chain is.
 pub fn Chain.front(self) -> [u8] {
-  if @is_empty() { [] } else { @pieces.piece(0).bytes() }
+  claim result.is_prefix_of(@contents()) and result.is_empty() == @is_empty()
+
+  if @is_empty() { return [] }
+  proof piece_list.piece_is_in_place(@pieces, 0)
+  @pieces.piece(0).bytes()
 }
 
 // Lists the front of the chain for a gathering write, as at most max_count slices that hold at most
 // max_bytes between them. None of the slices is empty.
 pub fn Chain.slices(self, max_count: Size, max_bytes: Size? = none) -> List<[u8]> {
+  claim result.size <= max_count and every bytes in result { bytes.size > 0 }
+  claim result.flat_map(bytes => bytes).is_prefix_of(@contents())
+  spec limit = min(max_bytes else @size(), @size())
+  claim result.flat_map(bytes => bytes).size <= limit
+  claim result.size == max_count or result.flat_map(bytes => bytes).size == limit
+
   var listed = List<[u8]>(), room = max_bytes else @size()
   for index in 0..min(max_count, @pieces.count()) {
+    invariant listed.size <= index and (room == 0 or listed.size == index)
+    invariant every bytes in listed { bytes.size > 0 }
+    invariant listed.flat_map(bytes => bytes)
+      == @contents()[..min(limit, @pieces.bytes_before(index).size)]
+    invariant listed.flat_map(bytes => bytes).size + room == (max_bytes else @size())
+
+    proof piece_list.piece_is_in_place(@pieces, index)
     if room == 0 { break }
     bytes = @pieces.piece(index).bytes().first_items(room)
     listed.push(bytes)
@@ -99,15 +135,20 @@ pub fn Chain.slices(self, max_count: Size, max_bytes: Size? = none) -> List<[u8]
 
 // Drops the first count bytes, such as those that a write has accepted.
 pub fn Chain.advance(edit self, count: Int) fails OutOfRange {
+  claim succeeds == (0 <= count <= old @size())
+  claim if succeeds { @contents() == (old @contents())[count..] } else { identical(self, old self) }
+
   if not 0 <= count <= @size() { fail OutOfRange { count, size: @size() } }
   @drop_front(count)
 }
 
 fn Chain.drop_front(edit self, count: Size) {
   require count <= @size()
+  claim @contents() == (old @contents())[count..]
 
   var left = count
   while left > 0 {
+    invariant 0 <= left <= count and @contents() == (old @contents())[count - left..]
     decreases left
 
     var piece = @pieces.pop_front()
@@ -123,10 +164,18 @@ fn Chain.drop_front(edit self, count: Size) {
 
 // Drops the last count bytes.
 pub fn Chain.drop_back(edit self, count: Int) fails OutOfRange {
+  claim succeeds == (0 <= count <= old @size())
+  claim if succeeds {
+    @contents() == (old @contents())[..old @size() - count]
+  } else {
+    identical(self, old self)
+  }
+
   if not 0 <= count <= @size() { fail OutOfRange { count, size: @size() } }
 
   var left = count
   while left > 0 {
+    invariant 0 <= left <= count and @contents() == (old @contents())[..old @size() - count + left]
     decreases left
 
     var piece = @pieces.pop_back()
@@ -142,10 +191,18 @@ pub fn Chain.drop_back(edit self, count: Int) fails OutOfRange {
 
 // Removes the first count bytes and returns them, or returns none if there aren't that many.
 pub fn Chain.split_front(edit self, count: Int) -> Chain? {
+  claim (result is not none) == (0 <= count <= old @size())
+  claim if result is some(front) {
+    front.size() == count and front.contents() + @contents() == old @contents()
+  } else {
+    identical(self, old self)
+  }
+
   if not 0 <= count <= @size() { return none }
 
   var front = Chain(@copier.policy)
   while front.size() < count {
+    invariant front.size() <= count and front.contents() + @contents() == old @contents()
     decreases count - front.size()
 
     wanted = count - front.size()
@@ -164,10 +221,18 @@ pub fn Chain.split_front(edit self, count: Int) -> Chain? {
 
 // Removes the last count bytes and returns them, or returns none if there aren't that many.
 pub fn Chain.split_back(edit self, count: Int) -> Chain? {
+  claim (result is not none) == (0 <= count <= old @size())
+  claim if result is some(back) {
+    back.size() == count and @contents() + back.contents() == old @contents()
+  } else {
+    identical(self, old self)
+  }
+
   if not 0 <= count <= @size() { return none }
 
   var back = Chain(@copier.policy)
   while back.size() < count {
+    invariant back.size() <= count and @contents() + back.contents() == old @contents()
     decreases count - back.size()
 
     wanted = count - back.size()
@@ -186,6 +251,9 @@ pub fn Chain.split_back(edit self, count: Int) -> Chain? {
 
 // Returns a chain that shares the bytes in start..end, or none if they aren't all there.
 pub fn Chain.slice(self, start: Int, end: Int) -> Chain? {
+  claim (result is not none) == (0 <= start <= end <= @size())
+  claim if result is some(part) { part.contents() == @contents()[start..end] }
+
   if not 0 <= start <= end <= @size() { return none }
 
   var part = Chain(@copier.policy)
@@ -193,6 +261,11 @@ pub fn Chain.slice(self, start: Int, end: Int) -> Chain? {
 
   first = @pieces.locate(start)
   for index in first.index..@pieces.count() {
+    invariant part.contents()
+      == @contents()[start..min(end, max(start, @pieces.bytes_before(index).size))]
+    invariant index == first.index or start < @pieces.bytes_before(index).size
+
+    proof piece_list.piece_is_in_place(@pieces, index)
     wanted = end - start - part.size()
     if wanted == 0 { break }
     piece = @pieces.piece(index)
@@ -206,11 +279,15 @@ pub fn Chain.slice(self, start: Int, end: Int) -> Chain? {
 // Every piece that's new or has been trimmed goes in by add_back or add_front, so the policy holds
 // for the whole chain. One merge is enough, since it only makes the piece at the end larger.
 fn Chain.add_back(edit self, take piece: Piece) {
+  claim @contents() == old @contents() + old piece.bytes()
+
   if @merges_at_back(piece.size()) { piece = @copier.merged(@pieces.pop_back(), piece) }
   @pieces.push_back(@copier.unpinned(piece))
 }
 
 fn Chain.add_front(edit self, take piece: Piece) {
+  claim @contents() == old piece.bytes() + old @contents()
+
   if @merges_at_front(piece.size()) { piece = @copier.merged(piece, @pieces.pop_front()) }
   @pieces.push_front(@copier.unpinned(piece))
 }

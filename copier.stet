@@ -26,10 +26,14 @@ pub fn Copier.copy_of(
 // Copies the first count bytes of some pieces to one list.
 pub fn Copier.concatenated(edit self, pieces: PieceList, count: Size) -> List<u8> {
   require count <= pieces.size
+  claim result == pieces.contents()[..count]
 
   var bytes = List<u8>()
   bytes.reserve_exact(count)
   for index in 0..pieces.count() {
+    invariant bytes == pieces.contents()[..min(count, pieces.bytes_before(index).size)]
+
+    proof piece_list.piece_is_in_place(pieces, index)
     if bytes.size == count { break }
     bytes.extend(pieces.piece(index).bytes().first_items(count - bytes.size))
   }
@@ -40,6 +44,8 @@ pub fn Copier.concatenated(edit self, pieces: PieceList, count: Size) -> List<u8
 
 // Copies bytes to the front of a piece, which first moves to a new buffer if it has no room.
 pub fn Copier.prepend(edit self, edit piece: Piece, bytes: [u8]) {
+  claim piece.bytes() == bytes + old piece.bytes()
+
   @copied += bytes.size
   if piece.grow_front(bytes) { return }
 
@@ -50,6 +56,8 @@ pub fn Copier.prepend(edit self, edit piece: Piece, bytes: [u8]) {
 
 // Copies bytes to the back of a piece, which first moves to a new buffer if it has no room.
 pub fn Copier.append(edit self, edit piece: Piece, bytes: [u8]) {
+  claim piece.bytes() == old piece.bytes() + bytes
+
   @copied += bytes.size
   if piece.grow_back(bytes) { return }
 
@@ -60,6 +68,8 @@ pub fn Copier.append(edit self, edit piece: Piece, bytes: [u8]) {
 
 // Makes one piece out of two, by copying the smaller to the larger.
 pub fn Copier.merged(edit self, take first: Piece, take second: Piece) -> Piece {
+  claim result.bytes() == old first.bytes() + old second.bytes()
+
   if first.size() >= second.size() {
     @append(edit first, second.bytes())
     first
@@ -72,12 +82,15 @@ pub fn Copier.merged(edit self, take first: Piece, take second: Piece) -> Piece 
 // Returns some of a piece's bytes, which are copied only if they're in a buffer.
 pub fn Copier.part(edit self, piece: Piece, start: Size, end: Size) -> Piece {
   require start < end <= piece.size()
+  claim result.bytes() == piece.bytes()[start..end]
 
   piece.shared_part(start, end) else @copy_of(piece.bytes()[start..end])
 }
 
 // Copies a sliver out of its chunk, and returns any other piece as it is.
 pub fn Copier.unpinned(edit self, take piece: Piece) -> Piece {
+  claim result.bytes() == old piece.bytes()
+
   if @policy.is_sliver(piece.size(), piece.storage_size()) {
     @copy_of(piece.bytes())
   } else {
@@ -88,5 +101,7 @@ pub fn Copier.unpinned(edit self, take piece: Piece) -> Piece {
 // Readies a piece from outside the chain. A split would have to copy from a buffer, so only a
 // small piece may stay in one.
 pub fn Copier.admitted(self, take piece: Piece) -> Piece {
+  claim result.bytes() == old piece.bytes()
+
   if @policy.is_small(piece.size()) { piece } else { piece.frozen() }
 }

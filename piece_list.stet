@@ -12,11 +12,17 @@ pub type PieceList {
   front_position: Int = 0,
   pub readonly size: Size = 0,
 }
+  claim @size == @contents().size
+  claim are_end_to_end(@entries.items(), @front_position, @front_position + @size)
 
 // Where a byte is: the index of its piece, and its offset in that piece.
 pub data Place { index: Size, offset: Size }
 
-pub fn PieceList.new() -> PieceList { PieceList {} }
+pub fn PieceList.new() -> PieceList {
+  claim result.contents() == []
+
+  PieceList {}
+}
 
 pub fn PieceList.count(self) -> Size { @entries.size }
 
@@ -40,6 +46,8 @@ pub fn PieceList.storage_size(self) -> Size {
 // Finds the byte that's `at` bytes from the front, in at most logarithmic time.
 pub fn PieceList.locate(self, at: Int) -> Place {
   require 0 <= at < @size
+  claim result.index < @count() and result.offset < @piece(result.index).size()
+  claim @bytes_before(result.index).size + result.offset == at
 
   // Parsers mostly read near the front.
   if at < @piece(0).size() { return Place { index: 0, offset: at } }
@@ -50,30 +58,45 @@ pub fn PieceList.locate(self, at: Int) -> Place {
   // widen the range until it has the byte. On a long list that saves most of the cache misses.
   var low = at / @size.ceil_div(@count()), high = low + 1, stride = 1
   while @entries[low].position > position {
+    invariant 0 <= low < high <= @count() and stride > 0
+    decreases low
+
     (low, high) = (max(low - stride, 0), low)
     stride *= 2
   }
 
   while high < @count() and @entries[high].position <= position {
+    invariant 0 <= low < high <= @count() and stride > 0 and @entries[low].position <= position
+    decreases @count() - high
+
     (low, high) = (high, min(high + stride, @count()))
     stride *= 2
   }
 
   while high - low > 1 {
+    invariant 0 <= low < high <= @count() and @entries[low].position <= position
+    invariant high == @count() or position < @entries[high].position
+    decreases high - low
+
     middle = (low + high) / 2
     if @entries[middle].position <= position { low = middle } else { high = middle }
   }
 
+  proof position_is_offset(@entries.items(), @front_position, @front_position + @size, low)
   Place { index: low, offset: position - @entries[low].position }
 }
 
 pub fn PieceList.push_back(edit self, take piece: Piece) {
+  claim @contents() == old @contents() + old piece.bytes()
+
   position = @front_position + @size
   @size += piece.size()
   @entries.push_back(Entry { position, piece })
 }
 
 pub fn PieceList.push_front(edit self, take piece: Piece) {
+  claim @contents() == old piece.bytes() + old @contents()
+
   @front_position -= piece.size()
   @size += piece.size()
   @entries.push_front(Entry { position: @front_position, piece })
@@ -81,6 +104,7 @@ pub fn PieceList.push_front(edit self, take piece: Piece) {
 
 pub fn PieceList.pop_back(edit self) -> Piece {
   require @size > 0
+  claim @contents() + result.bytes() == old @contents()
 
   Entry { piece, .. } = @entries.pop_back() else panic("a list with bytes has a piece")
   @size -= piece.size()
@@ -89,9 +113,48 @@ pub fn PieceList.pop_back(edit self) -> Piece {
 
 pub fn PieceList.pop_front(edit self) -> Piece {
   require @size > 0
+  claim result.bytes() + @contents() == old @contents()
 
   Entry { piece, .. } = @entries.pop_front() else panic("a list with bytes has a piece")
   @front_position += piece.size()
   @size -= piece.size()
   piece
+}
+
+// All the bytes, as one flat array.
+pub spec fn PieceList.contents(self) -> [u8] { joined(@entries.items()) }
+
+pub spec fn PieceList.bytes_before(self, index: Int) -> [u8] {
+  joined(@entries.items()[..index.clamp(0, @entries.size)])
+}
+
+spec fn joined(entries: [Entry]) -> [u8] { entries.flat_map(entry => entry.piece.bytes()) }
+
+// Whether the pieces cover the positions in start..end, each beginning where the one before it
+// ends.
+spec fn are_end_to_end(entries: [Entry], start: Int, end: Int) -> Bool {
+  if entries.size == 0 { return start == end }
+  last = entries[entries.size - 1]
+  entries[0].position == start
+    and last.position + last.piece.size() == end
+    and every i in 1..entries.size {
+      entries[i].position == entries[i - 1].position + entries[i - 1].piece.size()
+    }
+}
+
+proof fn position_is_offset(entries: [Entry], start: Int, end: Int, index: Int) {
+  require are_end_to_end(entries, start, end), 0 <= index < entries.size
+  claim entries[index].position == start + joined(entries[..index]).size
+
+  if index > 0 { position_is_offset(entries, start, end, index - 1) }
+}
+
+// A piece's bytes are where bytes_before says.
+pub proof fn piece_is_in_place(list: PieceList, index: Int) {
+  require 0 <= index < list.count()
+  claim list.bytes_before(index + 1) == list.bytes_before(index) + list.piece(index).bytes()
+  claim list.bytes_before(index + 1).size <= list.size
+  claim list.bytes_before(index + 1) == list.contents()[..list.bytes_before(index + 1).size]
+  claim list.piece(index).bytes()
+    == list.contents()[list.bytes_before(index).size..list.bytes_before(index + 1).size]
 }
