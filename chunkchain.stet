@@ -26,6 +26,7 @@ OutOfRange is Shown {
 // A sequence of bytes, held as pieces of chunks. It's unique so that it's never copied unnoticed.
 // To get a second chain with the same bytes, use `slice`.
 pub unique type Chain { pieces: PieceList, copier: Copier }
+  claim follows_policy(@pieces, @copier.policy)
 
 // The chain's bytes as one flat array, in terms of which its claims are written.
 pub spec fn Chain.contents(self) -> [u8] { @pieces.contents() }
@@ -60,6 +61,7 @@ pub fn Chain.piece_count(self) -> Size { @pieces.count() }
 // Adds a chunk at the back, by reference.
 pub fn Chain.append(edit self, added: Chunk) {
   claim @contents() == old @contents() + added.bytes()
+  claim if added.size() > @copier.policy.copy_threshold { @copied() == old @copied() }
 
   if added.size() > 0 { @add_back(Piece.whole(added)) }
 }
@@ -67,6 +69,7 @@ pub fn Chain.append(edit self, added: Chunk) {
 // Adds a chunk at the front, by reference.
 pub fn Chain.prepend(edit self, added: Chunk) {
   claim @contents() == added.bytes() + old @contents()
+  claim if added.size() > @copier.policy.copy_threshold { @copied() == old @copied() }
 
   if added.size() > 0 { @add_front(Piece.whole(added)) }
 }
@@ -280,6 +283,8 @@ pub fn Chain.slice(self, start: Int, end: Int) -> Chain? {
 // for the whole chain. One merge is enough, since it only makes the piece at the end larger.
 fn Chain.add_back(edit self, take piece: Piece) {
   claim @contents() == old @contents() + old piece.bytes()
+  proved require copier.is_admissible(@copier.policy, piece)
+  claim @copier.policy == old @copier.policy
 
   if @merges_at_back(piece.size()) { piece = @copier.merged(@pieces.pop_back(), piece) }
   @pieces.push_back(@copier.unpinned(piece))
@@ -287,6 +292,8 @@ fn Chain.add_back(edit self, take piece: Piece) {
 
 fn Chain.add_front(edit self, take piece: Piece) {
   claim @contents() == old piece.bytes() + old @contents()
+  proved require copier.is_admissible(@copier.policy, piece)
+  claim @copier.policy == old @copier.policy
 
   if @merges_at_front(piece.size()) { piece = @copier.merged(piece, @pieces.pop_front()) }
   @pieces.push_front(@copier.unpinned(piece))
@@ -299,4 +306,16 @@ fn Chain.merges_at_back(self, size: Size) -> Bool {
 
 fn Chain.merges_at_front(self, size: Size) -> Bool {
   @pieces.count() > 0 and @copier.policy.should_merge(size, @pieces.piece(0).size())
+}
+
+// No two neighbors would fit in the threshold together. Each piece above the threshold is shared,
+// and no other piece keeps a huge chunk alive.
+spec fn follows_policy(pieces: PieceList, rules: Policy) -> Bool {
+  (every index in 1..pieces.count() {
+    pieces.piece(index - 1).size() + pieces.piece(index).size() > rules.copy_threshold
+  })
+    and every index in 0..pieces.count() {
+      copier.is_admissible(rules, pieces.piece(index))
+        and not copier.pins_huge_storage(rules, pieces.piece(index))
+    }
 }

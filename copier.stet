@@ -23,6 +23,14 @@ pub fn Copier.copy_of(
   Piece.copy_of(bytes, room_before, room_after)
 }
 
+// Every copy that the user didn't ask for is made here, or goes into a piece's room.
+fn Copier.copy_small(edit self, bytes: [u8], room_before: Size = 0, room_after: Size = 0) -> Piece {
+  require bytes.size > 0
+  proved require bytes.size <= @policy.copy_threshold
+
+  @copy_of(bytes, room_before, room_after)
+}
+
 // Copies the first count bytes of some pieces to one list.
 pub fn Copier.concatenated(edit self, pieces: PieceList, count: Size) -> List<u8> {
   require count <= pieces.size
@@ -44,30 +52,35 @@ pub fn Copier.concatenated(edit self, pieces: PieceList, count: Size) -> List<u8
 
 // Copies bytes to the front of a piece, which first moves to a new buffer if it has no room.
 pub fn Copier.prepend(edit self, edit piece: Piece, bytes: [u8]) {
+  proved require piece.size() + bytes.size <= @policy.copy_threshold
   claim piece.bytes() == bytes + old piece.bytes()
+  claim if not pins_huge_storage(@policy, old piece) { not pins_huge_storage(@policy, piece) }
 
   @copied += bytes.size
   if piece.grow_front(bytes) { return }
 
   spare = @policy.spare_room(piece.size() + bytes.size)
-  piece = @copy_of(piece.bytes(), spare + bytes.size, spare)
+  piece = @copy_small(piece.bytes(), spare + bytes.size, spare)
   if not piece.grow_front(bytes) { panic("the new buffer has room") }
 }
 
 // Copies bytes to the back of a piece, which first moves to a new buffer if it has no room.
 pub fn Copier.append(edit self, edit piece: Piece, bytes: [u8]) {
+  proved require piece.size() + bytes.size <= @policy.copy_threshold
   claim piece.bytes() == old piece.bytes() + bytes
+  claim if not pins_huge_storage(@policy, old piece) { not pins_huge_storage(@policy, piece) }
 
   @copied += bytes.size
   if piece.grow_back(bytes) { return }
 
   spare = @policy.spare_room(piece.size() + bytes.size)
-  piece = @copy_of(piece.bytes(), spare, bytes.size + spare)
+  piece = @copy_small(piece.bytes(), spare, bytes.size + spare)
   if not piece.grow_back(bytes) { panic("the new buffer has room") }
 }
 
 // Makes one piece out of two, by copying the smaller to the larger.
 pub fn Copier.merged(edit self, take first: Piece, take second: Piece) -> Piece {
+  proved require first.size() + second.size() <= @policy.copy_threshold
   claim result.bytes() == old first.bytes() + old second.bytes()
 
   if first.size() >= second.size() {
@@ -82,17 +95,24 @@ pub fn Copier.merged(edit self, take first: Piece, take second: Piece) -> Piece 
 // Returns some of a piece's bytes, which are copied only if they're in a buffer.
 pub fn Copier.part(edit self, piece: Piece, start: Size, end: Size) -> Piece {
   require start < end <= piece.size()
+  proved require is_admissible(@policy, piece)
   claim result.bytes() == piece.bytes()[start..end]
+  claim is_admissible(@policy, result)
+  claim if piece.size() > @policy.copy_threshold { @copied == old @copied }
 
-  piece.shared_part(start, end) else @copy_of(piece.bytes()[start..end])
+  piece.shared_part(start, end) else @copy_small(piece.bytes()[start..end])
 }
 
 // Copies a sliver out of its chunk, and returns any other piece as it is.
 pub fn Copier.unpinned(edit self, take piece: Piece) -> Piece {
   claim result.bytes() == old piece.bytes()
+  claim not pins_huge_storage(@policy, result)
+  claim if old piece.size() > @policy.copy_threshold {
+    identical(result, old piece) and @copied == old @copied
+  }
 
   if @policy.is_sliver(piece.size(), piece.storage_size()) {
-    @copy_of(piece.bytes())
+    @copy_small(piece.bytes())
   } else {
     piece
   }
@@ -102,6 +122,17 @@ pub fn Copier.unpinned(edit self, take piece: Piece) -> Piece {
 // small piece may stay in one.
 pub fn Copier.admitted(self, take piece: Piece) -> Piece {
   claim result.bytes() == old piece.bytes()
+  claim is_admissible(@policy, result)
 
   if @policy.is_small(piece.size()) { piece } else { piece.frozen() }
+}
+
+// Whether a piece is small, or can be split without a copy.
+pub spec fn is_admissible(policy: Policy, piece: Piece) -> Bool {
+  piece.size() <= policy.copy_threshold or piece.chunk_id() is not none
+}
+
+pub spec fn pins_huge_storage(policy: Policy, piece: Piece) -> Bool {
+  piece.size() <= policy.copy_threshold
+    and piece.storage_size() >= policy.huge_ratio * policy.copy_threshold
 }

@@ -88,6 +88,8 @@ pub fn PieceList.locate(self, at: Int) -> Place {
 
 pub fn PieceList.push_back(edit self, take piece: Piece) {
   claim @contents() == old @contents() + old piece.bytes()
+  claim @count() == old @count() + 1 and identical(@piece(@count() - 1), old piece)
+  claim every index in 0..old @count() { identical(@piece(index), (old self).piece(index)) }
 
   position = @front_position + @size
   @size += piece.size()
@@ -96,6 +98,8 @@ pub fn PieceList.push_back(edit self, take piece: Piece) {
 
 pub fn PieceList.push_front(edit self, take piece: Piece) {
   claim @contents() == old piece.bytes() + old @contents()
+  claim @count() == old @count() + 1 and identical(@piece(0), old piece)
+  claim every index in 1..@count() { identical(@piece(index), (old self).piece(index - 1)) }
 
   @front_position -= piece.size()
   @size += piece.size()
@@ -105,6 +109,8 @@ pub fn PieceList.push_front(edit self, take piece: Piece) {
 pub fn PieceList.pop_back(edit self) -> Piece {
   require @size > 0
   claim @contents() + result.bytes() == old @contents()
+  claim @count() == old @count() - 1 and identical(result, (old self).piece(@count()))
+  claim every index in 0..@count() { identical(@piece(index), (old self).piece(index)) }
 
   Entry { piece, .. } = @entries.pop_back() else panic("a list with bytes has a piece")
   @size -= piece.size()
@@ -114,6 +120,8 @@ pub fn PieceList.pop_back(edit self) -> Piece {
 pub fn PieceList.pop_front(edit self) -> Piece {
   require @size > 0
   claim result.bytes() + @contents() == old @contents()
+  claim @count() == old @count() - 1 and identical(result, (old self).piece(0))
+  claim every index in 0..@count() { identical(@piece(index), (old self).piece(index + 1)) }
 
   Entry { piece, .. } = @entries.pop_front() else panic("a list with bytes has a piece")
   @front_position += piece.size()
