@@ -1,5 +1,4 @@
-// Reads integers from a chain, across its seams. Each returns none unless all of its bytes are
-// there.
+// Reads integers from a chain, across its seams. A read gives none unless all its bytes are there.
 
 part of chunkchain
 
@@ -9,8 +8,11 @@ pub type ByteOrder = big | little
 pub type Width = Int where 1 <= it <= 8
 
 pub fn Chain.get(self, at: Int) -> u8? {
+  claim result == @contents().get(at)
+
   if not 0 <= at < @size() { return none }
   place = @pieces.locate(at)
+  proof piece_list.piece_is_in_place(@pieces, place.index)
   @pieces.piece(place.index).bytes()[place.offset]
 }
 
@@ -23,39 +25,84 @@ pub fn Chain.le64(self, at: Int) -> u64? { @unsigned(at, 8, :little) }
 
 // Reads an unsigned integer of any width, such as a length of three bytes.
 pub fn Chain.unsigned(self, at: Int, width: Width, order: ByteOrder) -> u64? {
-  (try @top_aligned(at, width, order)) >> (64 - 8 * width)
+  claim (result is not none) == (0 <= at <= @size() - width)
+  claim if result is some(value) { value == number_in(@contents()[at..at + width], order) }
+
+  if not 0 <= at <= @size() - width { return none }
+  word = load_word(@pieces, at, width)
+  proof low_bytes_are_number(word, @contents()[at..at + width], order)
+  number_in_low_bytes(word, width, order)
 }
 
 // Reads an integer in two's complement.
 pub fn Chain.signed(self, at: Int, width: Width, order: ByteOrder) -> Int? {
-  Int.wrap(try @top_aligned(at, width, order)) >> (64 - 8 * width)
-}
-
-// Returns a word that has the integer in its top bytes. Its other bytes could be anything.
-fn Chain.top_aligned(self, at: Int, width: Width, order: ByteOrder) -> u64? {
-  if not 0 <= at <= @size() - width { return none }
-
-  place = @pieces.locate(at)
-  bytes = @pieces.piece(place.index).bytes()
-  word = bytes.le64(place.offset) else gather_word(@pieces, place, width)
-  match order {
-    :big => word.swap_bytes()
-    :little => word <<% (64 - 8 * width)
+  claim (result is not none) == (0 <= at <= @size() - width)
+  claim if result is some(value) {
+    value == twos_complement(number_in(@contents()[at..at + width], order), width)
   }
+
+  sign_extended(try @unsigned(at, width, order), width)
 }
 
-// Collects bytes one at a time, with the first in the lowest bits.
-fn gather_word(pieces: PieceList, first: Place, width: Width) -> u64 {
-  var word: u64 = 0, index = first.index, offset = first.offset
-  for count in 0..width {
+// Returns a word whose low bytes are those at `at`, with the first lowest. The rest may be
+// anything.
+fn load_word(pieces: PieceList, at: Int, width: Width) -> u64 {
+  require 0 <= at <= pieces.size - width
+  claim every k in 0..width { byte_of(result, k) == pieces.contents()[at + k] }
+
+  place = pieces.locate(at)
+  proof piece_list.piece_is_in_place(pieces, place.index)
+  if pieces.piece(place.index).bytes().le64(place.offset) is some(word) { return word }
+
+  var gathered = [u8(0); 8], index = place.index, offset = place.offset
+  for k in 0..width {
+    invariant 0 <= index < pieces.count() and 0 <= offset <= pieces.piece(index).size()
+    invariant pieces.bytes_before(index).size + offset == at + k
+    invariant every j in 0..k { gathered[j] == pieces.contents()[at + j] }
+
+    proof piece_list.piece_is_in_place(pieces, index)
     if offset == pieces.piece(index).size() {
       index += 1
       offset = 0
     }
 
-    word |= u64(pieces.piece(index).bytes()[offset]) << (8 * count)
+    proof piece_list.piece_is_in_place(pieces, index)
+    gathered[k] = pieces.piece(index).bytes()[offset]
     offset += 1
   }
 
-  word
+  gathered.load_le64(0)
+}
+
+fn number_in_low_bytes(word: u64, width: Width, order: ByteOrder) -> u64 {
+  unused_bits = 64 - 8 * width
+  match order {
+    :big => word.swap_bytes() >> unused_bits
+    :little => (word <<% unused_bits) >> unused_bits
+  }
+}
+
+fn sign_extended(value: u64, width: Width) -> Int {
+  claim if value < (1 << (8 * width)) { result == twos_complement(value, width) } by { cases width }
+
+  unused_bits = 64 - 8 * width
+  Int.wrap(value <<% unused_bits) >> unused_bits
+}
+
+pub spec fn number_in(bytes: [u8], order: ByteOrder) -> Int {
+  match order {
+    :big => big_endian(bytes)
+    :little => little_endian(bytes)
+  }
+}
+
+pub spec fn twos_complement(value: Int, width: Width) -> Int {
+  if value < (1 << (8 * width - 1)) { value } else { value - (1 << (8 * width)) }
+}
+
+proof fn low_bytes_are_number(word: u64, bytes: [u8], order: ByteOrder) {
+  require 1 <= bytes.size <= 8, every k in 0..bytes.size { byte_of(word, k) == bytes[k] }
+  claim number_in_low_bytes(word, bytes.size, order) == number_in(bytes, order) by {
+    cases bytes.size
+  }
 }

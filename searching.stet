@@ -4,6 +4,9 @@ part of chunkchain
 
 // Returns the first position at or after start that has this byte.
 pub fn Chain.find(self, byte: u8, start: Int = 0) -> Int? {
+  claim if result is some(at) { start <= at and @contents().get(at) == byte }
+  claim every at in max(start, 0)..(result else @size()) { @contents()[at] != byte }
+
   @find_in_pieces(max(start, 0), bytes => bytes.find(byte))
 }
 
@@ -20,8 +23,13 @@ pub fn Chain.find_bytes(self, needle: [u8], start: Int = 0) -> Int? {
 }
 
 pub fn Chain.starts_with(self, prefix: [u8]) -> Bool {
+  claim result == prefix.is_prefix_of(@contents())
+
   var rest = prefix
   for index in 0..@pieces.count() {
+    invariant @pieces.bytes_before(index) + rest == prefix
+
+    proof piece_list.piece_is_in_place(@pieces, index)
     bytes = @pieces.piece(index).bytes()
     if rest.size <= bytes.size { return bytes.starts_with(rest) }
     rest = rest.strip_prefix(bytes) else return false
@@ -40,6 +48,10 @@ fn Chain.find_in_pieces(self, start: Int, search: fn([u8]) -> Int?) -> Int? {
   first = @pieces.locate(start)
   var position = start
   for index in first.index..@pieces.count() {
+    invariant position == max(start, @pieces.bytes_before(index).size)
+    invariant index == first.index or start < @pieces.bytes_before(index).size
+
+    proof piece_list.piece_is_in_place(@pieces, index)
     offset = if index == first.index { first.offset } else { 0 }
     bytes = @pieces.piece(index).bytes()[offset..]
     if search(bytes) is some(found) { return position + found }
