@@ -11,10 +11,9 @@ import ./piece { Piece }
 import ./piece_list { PieceList, Place }
 import ./policy
 
-pub type HugeRatio = policy.HugeRatio
-
 pub type Chunk = chunk.Chunk
 pub type Policy = policy.Policy
+pub type HugeRatio = policy.HugeRatio
 
 // A chain of `size` bytes was asked for `count`, which is negative or more than it has.
 pub data OutOfRange { count: Int, size: Size }
@@ -282,8 +281,8 @@ pub fn Chain.slice(self, start: Int, end: Int) -> Chain? {
 // Every piece that's new or has been trimmed goes in by add_back or add_front, so the policy holds
 // for the whole chain. One merge is enough, since it only makes the piece at the end larger.
 fn Chain.add_back(edit self, take piece: Piece) {
-  claim @contents() == old @contents() + old piece.bytes()
   proved require copier.is_admissible(@copier.policy, piece)
+  claim @contents() == old @contents() + old piece.bytes()
   claim @copier.policy == old @copier.policy
 
   if @merges_at_back(piece.size()) { piece = @copier.merged(@pieces.pop_back(), piece) }
@@ -291,8 +290,8 @@ fn Chain.add_back(edit self, take piece: Piece) {
 }
 
 fn Chain.add_front(edit self, take piece: Piece) {
-  claim @contents() == old piece.bytes() + old @contents()
   proved require copier.is_admissible(@copier.policy, piece)
+  claim @contents() == old piece.bytes() + old @contents()
   claim @copier.policy == old @copier.policy
 
   if @merges_at_front(piece.size()) { piece = @copier.merged(piece, @pieces.pop_front()) }

@@ -23,6 +23,8 @@ pub fn Matcher.feed(edit self, bytes: [u8]) -> Size? {
   // Follow a partial match for as long as it begins in an earlier piece.
   var at = 0
   while @matched > at {
+    decreases bytes.size - at
+
     @step(try bytes.get(at))
     at += 1
     if @matched == @needle.size { return at }

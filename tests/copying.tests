@@ -84,3 +84,12 @@ test "nothing that's done to a large payload allocates enough to copy it" {
 
   expect allocated < 20_000 and chain.copied() == 4 and chain.retained() == (1 << 20) + 4
 }
+
+test "cutting into a merged piece copies the part that's taken, and counts it there" {
+  var chain = chain_of(["abc", "def"], copy_threshold: 8)
+  middle = try chain.slice(1, 4)
+  back = try chain.split_back(2)
+  expect shown(middle) == "bcd" and middle.copied() == 3
+  expect shown(back) == "ef" and back.copied() == 2
+  expect shown(chain) == "abcd" and chain.copied() == 6
+}
