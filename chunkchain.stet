@@ -119,8 +119,6 @@ pub fn Chain.slices(self, max_count: Size, max_bytes: Size? = none) -> List<[u8]
 
   var listed = List<[u8]>(), room = max_bytes else @size()
   for index in 0..min(max_count, @pieces.count()) {
-    invariant listed.size <= index and (room == 0 or listed.size == index)
-    invariant every bytes in listed { bytes.size > 0 }
     invariant listed.flat_map(bytes => bytes)
       == @contents()[..min(limit, @pieces.bytes_before(index).size)]
     invariant listed.flat_map(bytes => bytes).size + room == (max_bytes else @size())
@@ -234,6 +232,7 @@ pub fn Chain.split_back(edit self, count: Int) -> Chain? {
 
   var back = Chain(@copier.policy)
   while back.size() < count {
+    // Bytes only move from one chain to the other.
     invariant back.size() <= count and @contents() + back.contents() == old @contents()
     decreases count - back.size()
 

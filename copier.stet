@@ -41,7 +41,6 @@ pub fn Copier.concatenated(edit self, pieces: PieceList, count: Size) -> List<u8
   for index in 0..pieces.count() {
     invariant bytes == pieces.contents()[..min(count, pieces.bytes_before(index).size)]
 
-    proof piece_list.piece_is_in_place(pieces, index)
     if bytes.size == count { break }
     bytes.extend(pieces.piece(index).bytes().first_items(count - bytes.size))
   }

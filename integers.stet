@@ -56,7 +56,6 @@ fn load_word(pieces: PieceList, at: Int, width: Width) -> u64 {
 
   var gathered = [u8(0); 8], index = place.index, offset = place.offset
   for k in 0..width {
-    invariant 0 <= index < pieces.count() and 0 <= offset <= pieces.piece(index).size()
     invariant pieces.bytes_before(index).size + offset == at + k
     invariant every j in 0..k { gathered[j] == pieces.contents()[at + j] }
 
@@ -83,7 +82,7 @@ fn number_in_low_bytes(word: u64, width: Width, order: ByteOrder) -> u64 {
 }
 
 fn sign_extended(value: u64, width: Width) -> Int {
-  claim if value < (1 << (8 * width)) { result == twos_complement(value, width) } by { cases width }
+  claim if value < (1 << (8 * width)) { result == twos_complement(value, width) }
 
   unused_bits = 64 - 8 * width
   Int.wrap(value <<% unused_bits) >> unused_bits

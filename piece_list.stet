@@ -74,6 +74,7 @@ pub fn PieceList.locate(self, at: Int) -> Place {
   }
 
   while high - low > 1 {
+    // The byte is in one of the pieces in low..high.
     invariant 0 <= low < high <= @count() and @entries[low].position <= position
     invariant high == @count() or position < @entries[high].position
     decreases high - low
