@@ -11,3 +11,10 @@
 4. Tiny pieces don't pile up, and a sliver doesn't keep a huge chunk alive.
 5. However short my writes are, every byte goes out once and in order, and I'm never given more slices than I asked for.
 6. Asking for bytes that haven't arrived changes nothing, and doesn't crash.
+
+## Other rules
+- A small chunk goes by the same rules as any other piece, so adding one may copy it and its neighbor.
+- A split or a slice has its source's policy. Bytes that are joined to a chain take on that chain's policy.
+- A search may start before the front, which means the front. An empty needle is found at the start of the search, unless that's past the end.
+- A negative limit for `slices` is the caller's mistake, and panics.
+- A chain holds at most 2^56 bytes, as any `Size` does, and at most 2^63 can pass through it in one direction. Beyond that it panics.
