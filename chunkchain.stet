@@ -8,7 +8,7 @@ import ./chunk
 import ./copier { Copier }
 import ./matcher { Matcher }
 import ./piece { Piece }
-import ./piece_list { PieceList, Place }
+import ./piece_list { PieceList }
 import ./policy
 
 pub type Chunk = chunk.Chunk
@@ -25,20 +25,20 @@ OutOfRange is Shown {
 // A sequence of bytes, held as pieces of chunks. It's unique so that it's never copied unnoticed.
 // To get a second chain with the same bytes, use `slice`.
 pub unique type Chain { pieces: PieceList, copier: Copier }
-  claim follows_policy(@pieces, @copier.policy)
+  tested claim follows_policy(@pieces, @copier.policy)
 
 // The chain's bytes as one flat array, in terms of which its claims are written.
 pub spec fn Chain.contents(self) -> [u8] { @pieces.contents() }
 
 pub fn Chain.new(copying: Policy = Policy {}) -> Chain {
-  claim result.contents() == []
+  tested claim result.contents() == []
 
   Chain { pieces: PieceList(), copier: Copier(copying) }
 }
 
 // The number of live bytes, which are those that can be read.
 pub fn Chain.size(self) -> Size {
-  claim result == @contents().size
+  tested claim result == @contents().size
 
   @pieces.size
 }
@@ -59,23 +59,23 @@ pub fn Chain.piece_count(self) -> Size { @pieces.count() }
 
 // Adds a chunk at the back, by reference.
 pub fn Chain.append(edit self, added: Chunk) {
-  claim @contents() == old @contents() + added.bytes()
-  claim if added.size() > @copier.policy.copy_threshold { @copied() == old @copied() }
+  tested claim @contents() == old @contents() + added.bytes()
+  tested claim if added.size() > @copier.policy.copy_threshold { @copied() == old @copied() }
 
   if added.size() > 0 { @add_back(Piece.whole(added)) }
 }
 
 // Adds a chunk at the front, by reference.
 pub fn Chain.prepend(edit self, added: Chunk) {
-  claim @contents() == added.bytes() + old @contents()
-  claim if added.size() > @copier.policy.copy_threshold { @copied() == old @copied() }
+  tested claim @contents() == added.bytes() + old @contents()
+  tested claim if added.size() > @copier.policy.copy_threshold { @copied() == old @copied() }
 
   if added.size() > 0 { @add_front(Piece.whole(added)) }
 }
 
 // Moves another chain's bytes to the back of this one.
 pub fn Chain.append_chain(edit self, take other: Chain) uses Random {
-  claim @contents() == old @contents() + old other.contents()
+  tested claim @contents() == old @contents() + old other.contents()
 
   @copier.absorb(other.copier)
   while not other.is_empty() {
@@ -88,7 +88,7 @@ pub fn Chain.append_chain(edit self, take other: Chain) uses Random {
 
 // Moves another chain's bytes to the front of this one.
 pub fn Chain.prepend_chain(edit self, take other: Chain) uses Random {
-  claim @contents() == old other.contents() + old @contents()
+  tested claim @contents() == old other.contents() + old @contents()
 
   @copier.absorb(other.copier)
   while not other.is_empty() {
@@ -101,7 +101,7 @@ pub fn Chain.prepend_chain(edit self, take other: Chain) uses Random {
 
 // The bytes up to the first seam. It's empty only if the chain is.
 pub fn Chain.front(self) -> [u8] {
-  claim result.is_prefix_of(@contents()) and result.is_empty() == @is_empty()
+  tested claim result.is_prefix_of(@contents()) and result.is_empty() == @is_empty()
 
   if @is_empty() { return [] }
   proof piece_list.piece_is_in_place(@pieces, 0)
@@ -111,11 +111,11 @@ pub fn Chain.front(self) -> [u8] {
 // Lists the front of the chain for a gathering write, as at most max_count slices that hold at most
 // max_bytes between them. None of the slices is empty.
 pub fn Chain.slices(self, max_count: Size, max_bytes: Size? = none) -> List<[u8]> {
-  claim result.size <= max_count and every bytes in result { bytes.size > 0 }
-  claim result.flat_map(bytes => bytes).is_prefix_of(@contents())
+  tested claim result.size <= max_count and every bytes in result { bytes.size > 0 }
+  tested claim result.flat_map(bytes => bytes).is_prefix_of(@contents())
   spec limit = min(max_bytes else @size(), @size())
-  claim result.flat_map(bytes => bytes).size <= limit
-  claim result.size == max_count or result.flat_map(bytes => bytes).size == limit
+  tested claim result.flat_map(bytes => bytes).size <= limit
+  tested claim result.size == max_count or result.flat_map(bytes => bytes).size == limit
 
   var listed = List<[u8]>(), room = max_bytes else @size()
   for index in 0..min(max_count, @pieces.count()) {
@@ -135,8 +135,12 @@ pub fn Chain.slices(self, max_count: Size, max_bytes: Size? = none) -> List<[u8]
 
 // Drops the first count bytes, such as those that a write has accepted.
 pub fn Chain.advance(edit self, count: Int) fails OutOfRange {
-  claim succeeds == (0 <= count <= old @size())
-  claim if succeeds { @contents() == (old @contents())[count..] } else { identical(self, old self) }
+  tested claim succeeds == (0 <= count <= old @size())
+  tested claim if succeeds {
+    @contents() == (old @contents())[count..]
+  } else {
+    identical(self, old self)
+  }
 
   if not 0 <= count <= @size() { fail OutOfRange { count, size: @size() } }
   @drop_front(count)
@@ -144,7 +148,7 @@ pub fn Chain.advance(edit self, count: Int) fails OutOfRange {
 
 fn Chain.drop_front(edit self, count: Size) {
   require count <= @size()
-  claim @contents() == (old @contents())[count..]
+  tested claim @contents() == (old @contents())[count..]
 
   var left = count
   while left > 0 {
@@ -164,8 +168,8 @@ fn Chain.drop_front(edit self, count: Size) {
 
 // Drops the last count bytes.
 pub fn Chain.drop_back(edit self, count: Int) fails OutOfRange {
-  claim succeeds == (0 <= count <= old @size())
-  claim if succeeds {
+  tested claim succeeds == (0 <= count <= old @size())
+  tested claim if succeeds {
     @contents() == (old @contents())[..old @size() - count]
   } else {
     identical(self, old self)
@@ -191,8 +195,8 @@ pub fn Chain.drop_back(edit self, count: Int) fails OutOfRange {
 
 // Removes the first count bytes and returns them, or returns none if there aren't that many.
 pub fn Chain.split_front(edit self, count: Int) -> Chain? {
-  claim (result is not none) == (0 <= count <= old @size())
-  claim if result is some(front) {
+  tested claim (result is not none) == (0 <= count <= old @size())
+  tested claim if result is some(front) {
     front.size() == count and front.contents() + @contents() == old @contents()
   } else {
     identical(self, old self)
@@ -221,8 +225,8 @@ pub fn Chain.split_front(edit self, count: Int) -> Chain? {
 
 // Removes the last count bytes and returns them, or returns none if there aren't that many.
 pub fn Chain.split_back(edit self, count: Int) -> Chain? {
-  claim (result is not none) == (0 <= count <= old @size())
-  claim if result is some(back) {
+  tested claim (result is not none) == (0 <= count <= old @size())
+  tested claim if result is some(back) {
     back.size() == count and @contents() + back.contents() == old @contents()
   } else {
     identical(self, old self)
@@ -252,8 +256,8 @@ pub fn Chain.split_back(edit self, count: Int) -> Chain? {
 
 // Returns a chain that shares the bytes in start..end, or none if they aren't all there.
 pub fn Chain.slice(self, start: Int, end: Int) -> Chain? {
-  claim (result is not none) == (0 <= start <= end <= @size())
-  claim if result is some(part) { part.contents() == @contents()[start..end] }
+  tested claim (result is not none) == (0 <= start <= end <= @size())
+  tested claim if result is some(part) { part.contents() == @contents()[start..end] }
 
   if not 0 <= start <= end <= @size() { return none }
 
@@ -281,8 +285,8 @@ pub fn Chain.slice(self, start: Int, end: Int) -> Chain? {
 // for the whole chain. One merge is enough, since it only makes the piece at the end larger.
 fn Chain.add_back(edit self, take piece: Piece) {
   proved require copier.is_admissible(@copier.policy, piece)
-  claim @contents() == old @contents() + old piece.bytes()
-  claim @copier.policy == old @copier.policy
+  tested claim @contents() == old @contents() + old piece.bytes()
+  tested claim @copier.policy == old @copier.policy
 
   if @merges_at_back(piece.size()) { piece = @copier.merged(@pieces.pop_back(), piece) }
   @pieces.push_back(@copier.unpinned(piece))
@@ -290,8 +294,8 @@ fn Chain.add_back(edit self, take piece: Piece) {
 
 fn Chain.add_front(edit self, take piece: Piece) {
   proved require copier.is_admissible(@copier.policy, piece)
-  claim @contents() == old piece.bytes() + old @contents()
-  claim @copier.policy == old @copier.policy
+  tested claim @contents() == old piece.bytes() + old @contents()
+  tested claim @copier.policy == old @copier.policy
 
   if @merges_at_front(piece.size()) { piece = @copier.merged(piece, @pieces.pop_front()) }
   @pieces.push_front(@copier.unpinned(piece))

@@ -34,7 +34,7 @@ fn Copier.copy_small(edit self, bytes: [u8], room_before: Size = 0, room_after: 
 // Copies the first count bytes of some pieces to one list.
 pub fn Copier.concatenated(edit self, pieces: PieceList, count: Size) -> List<u8> {
   require count <= pieces.size
-  claim result == pieces.contents()[..count]
+  tested claim result == pieces.contents()[..count]
 
   var bytes = List<u8>()
   bytes.reserve_exact(count)
@@ -52,8 +52,10 @@ pub fn Copier.concatenated(edit self, pieces: PieceList, count: Size) -> List<u8
 // Copies bytes to the front of a piece, which first moves to a new buffer if it has no room.
 pub fn Copier.prepend(edit self, edit piece: Piece, bytes: [u8]) {
   proved require piece.size() + bytes.size <= @policy.copy_threshold
-  claim piece.bytes() == bytes + old piece.bytes()
-  claim if not pins_huge_storage(@policy, old piece) { not pins_huge_storage(@policy, piece) }
+  tested claim piece.bytes() == bytes + old piece.bytes()
+  tested claim if not pins_huge_storage(@policy, old piece) {
+    not pins_huge_storage(@policy, piece)
+  }
 
   @copied += bytes.size
   if piece.grow_front(bytes) { return }
@@ -66,8 +68,10 @@ pub fn Copier.prepend(edit self, edit piece: Piece, bytes: [u8]) {
 // Copies bytes to the back of a piece, which first moves to a new buffer if it has no room.
 pub fn Copier.append(edit self, edit piece: Piece, bytes: [u8]) {
   proved require piece.size() + bytes.size <= @policy.copy_threshold
-  claim piece.bytes() == old piece.bytes() + bytes
-  claim if not pins_huge_storage(@policy, old piece) { not pins_huge_storage(@policy, piece) }
+  tested claim piece.bytes() == old piece.bytes() + bytes
+  tested claim if not pins_huge_storage(@policy, old piece) {
+    not pins_huge_storage(@policy, piece)
+  }
 
   @copied += bytes.size
   if piece.grow_back(bytes) { return }
@@ -80,7 +84,7 @@ pub fn Copier.append(edit self, edit piece: Piece, bytes: [u8]) {
 // Makes one piece out of two, by copying the smaller to the larger.
 pub fn Copier.merged(edit self, take first: Piece, take second: Piece) -> Piece {
   proved require first.size() + second.size() <= @policy.copy_threshold
-  claim result.bytes() == old first.bytes() + old second.bytes()
+  tested claim result.bytes() == old first.bytes() + old second.bytes()
 
   if first.size() >= second.size() {
     @append(edit first, second.bytes())
@@ -95,18 +99,18 @@ pub fn Copier.merged(edit self, take first: Piece, take second: Piece) -> Piece 
 pub fn Copier.part(edit self, piece: Piece, start: Size, end: Size) -> Piece {
   require start < end <= piece.size()
   proved require is_admissible(@policy, piece)
-  claim result.bytes() == piece.bytes()[start..end]
-  claim is_admissible(@policy, result)
-  claim if piece.size() > @policy.copy_threshold { @copied == old @copied }
+  tested claim result.bytes() == piece.bytes()[start..end]
+  tested claim is_admissible(@policy, result)
+  tested claim if piece.size() > @policy.copy_threshold { @copied == old @copied }
 
   piece.shared_part(start, end) else @copy_small(piece.bytes()[start..end])
 }
 
 // Copies a sliver out of its chunk, and returns any other piece as it is.
 pub fn Copier.unpinned(edit self, take piece: Piece) -> Piece {
-  claim result.bytes() == old piece.bytes()
-  claim not pins_huge_storage(@policy, result)
-  claim if old piece.size() > @policy.copy_threshold {
+  tested claim result.bytes() == old piece.bytes()
+  tested claim not pins_huge_storage(@policy, result)
+  tested claim if old piece.size() > @policy.copy_threshold {
     identical(result, old piece) and @copied == old @copied
   }
 
@@ -120,8 +124,8 @@ pub fn Copier.unpinned(edit self, take piece: Piece) -> Piece {
 // Readies a piece from outside the chain. A split would have to copy from a buffer, so only a
 // small piece may stay in one.
 pub fn Copier.admitted(self, take piece: Piece) -> Piece {
-  claim result.bytes() == old piece.bytes()
-  claim is_admissible(@policy, result)
+  tested claim result.bytes() == old piece.bytes()
+  tested claim is_admissible(@policy, result)
 
   if @policy.is_small(piece.size()) { piece } else { piece.frozen() }
 }

@@ -8,7 +8,7 @@ pub type ByteOrder = big | little
 pub type Width = Int where 1 <= it <= 8
 
 pub fn Chain.get(self, at: Int) -> u8? {
-  claim result == @contents().get(at)
+  tested claim result == @contents().get(at)
 
   if not 0 <= at < @size() { return none }
   place = @pieces.locate(at)
@@ -25,8 +25,8 @@ pub fn Chain.le64(self, at: Int) -> u64? { @unsigned(at, 8, :little) }
 
 // Reads an unsigned integer of any width, such as a length of three bytes.
 pub fn Chain.unsigned(self, at: Int, width: Width, order: ByteOrder) -> u64? {
-  claim (result is not none) == (0 <= at <= @size() - width)
-  claim if result is some(value) { value == number_in(@contents()[at..at + width], order) }
+  tested claim (result is not none) == (0 <= at <= @size() - width)
+  tested claim if result is some(value) { value == number_in(@contents()[at..at + width], order) }
 
   if not 0 <= at <= @size() - width { return none }
   word = load_word(@pieces, at, width)
@@ -36,8 +36,8 @@ pub fn Chain.unsigned(self, at: Int, width: Width, order: ByteOrder) -> u64? {
 
 // Reads an integer in two's complement.
 pub fn Chain.signed(self, at: Int, width: Width, order: ByteOrder) -> Int? {
-  claim (result is not none) == (0 <= at <= @size() - width)
-  claim if result is some(value) {
+  tested claim (result is not none) == (0 <= at <= @size() - width)
+  tested claim if result is some(value) {
     value == twos_complement(number_in(@contents()[at..at + width], order), width)
   }
 
@@ -48,7 +48,7 @@ pub fn Chain.signed(self, at: Int, width: Width, order: ByteOrder) -> Int? {
 // anything.
 fn load_word(pieces: PieceList, at: Int, width: Width) -> u64 {
   require 0 <= at <= pieces.size - width
-  claim every k in 0..width { byte_of(result, k) == pieces.contents()[at + k] }
+  tested claim every k in 0..width { byte_of(result, k) == pieces.contents()[at + k] }
 
   place = pieces.locate(at)
   proof piece_list.piece_is_in_place(pieces, place.index)

@@ -32,7 +32,7 @@ pub fn Piece.in_buffer(take buffer: List<u8>) -> Piece {
 // Copies bytes into a new buffer, with some room on each side.
 pub fn Piece.copy_of(bytes: [u8], room_before: Size, room_after: Size) -> Piece {
   require bytes.size > 0
-  claim result.bytes() == bytes
+  tested claim result.bytes() == bytes
 
   end = room_before + bytes.size
   var buffer = List<u8>()
@@ -70,7 +70,7 @@ pub fn Piece.drop_back(edit self, count: Size) {
 
 // Copies bytes into the room before the piece. Returns false if there isn't enough.
 pub fn Piece.grow_front(edit self, bytes: [u8]) -> Bool {
-  claim @bytes() == if result { bytes + old @bytes() } else { old @bytes() }
+  tested claim @bytes() == if result { bytes + old @bytes() } else { old @bytes() }
 
   if edit @storage is :buffer(buffer) and bytes.size <= @start {
     buffer[@start - bytes.size..@start].copy_from(bytes)
@@ -83,7 +83,7 @@ pub fn Piece.grow_front(edit self, bytes: [u8]) -> Bool {
 
 // Copies bytes into the room after the piece. Returns false if there isn't enough.
 pub fn Piece.grow_back(edit self, bytes: [u8]) -> Bool {
-  claim @bytes() == if result { old @bytes() + bytes } else { old @bytes() }
+  tested claim @bytes() == if result { old @bytes() + bytes } else { old @bytes() }
 
   if edit @storage is :buffer(buffer) and bytes.size <= buffer.size - @end {
     buffer[@end..@end + bytes.size].copy_from(bytes)

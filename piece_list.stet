@@ -1,161 +1,124 @@
-// Pieces in order. This module keeps track of where each one is, and never copies their bytes.
+// A chain's pieces, in order. Most messages are one piece, and most work is at the front, so the
+// first piece is held inline. A queue for the others is only allocated once there's a second.
 
-import ./chunk { ChunkId }
 import ./piece { Piece }
-
-// A position counts from a fixed origin and not from the front, so it stays right as pieces come
-// and go at either end. It's negative for a piece that was added before the origin.
-type Entry { position: Int, piece: Piece }
+import ./piece_queue { PieceQueue, Place }
 
 pub type PieceList {
-  entries: Deque<Entry> = Deque(),
-  front_position: Int = 0,
+  first: Piece? = none,
+  rest: Box<PieceQueue>? = none,
   pub readonly size: Size = 0,
 }
-  claim @size == @contents().size
-  claim are_end_to_end(@entries.items(), @front_position, @front_position + @size)
-
-// Where a byte is: the index of its piece, and its offset in that piece.
-pub data Place { index: Size, offset: Size }
+  tested claim @size == @contents().size
+  tested claim @first is not none or @rest_count() == 0
 
 pub fn PieceList.new() -> PieceList {
-  claim result.contents() == []
+  tested claim result.contents() == []
 
   PieceList {}
 }
 
-pub fn PieceList.count(self) -> Size { @entries.size }
+pub fn PieceList.count(self) -> Size {
+  if @first is none { 0 } else { 1 + @rest_count() }
+}
+
+fn PieceList.rest_count(self) -> Size { @rest?.count() else 0 }
 
 pub fn PieceList.piece(self, index: Int) -> read Piece {
   require 0 <= index < @count()
 
-  @entries[index].piece
+  if index == 0 { return @first else panic("a list with pieces has a first") }
+  rest = @rest else panic("a list with a second piece has a queue")
+  rest.piece(index - 1)
 }
 
 // The total size of the storage that the pieces keep alive, with each chunk counted once.
 pub fn PieceList.storage_size(self) -> Size {
-  var total = 0, seen = Set<ChunkId>()
-  for entry in @entries {
-    if entry.piece.chunk_id() is some(id) and not seen.add(id) { continue }
-    total += entry.piece.storage_size()
-  }
-
-  total
+  first = @first else return 0
+  rest = @rest else return first.storage_size()
+  if first.chunk_id() is some(id) and rest.has_chunk(id) { return rest.storage_size() }
+  first.storage_size() + rest.storage_size()
 }
 
 // Finds the byte that's `at` bytes from the front, in at most logarithmic time.
 pub fn PieceList.locate(self, at: Int) -> Place {
   require 0 <= at < @size
-  claim result.index < @count() and result.offset < @piece(result.index).size()
-  claim @bytes_before(result.index).size + result.offset == at
+  tested claim result.index < @count() and result.offset < @piece(result.index).size()
+  tested claim @bytes_before(result.index).size + result.offset == at
 
-  // Parsers mostly read near the front.
-  if at < @piece(0).size() { return Place { index: 0, offset: at } }
+  first_size = @piece(0).size()
+  if at < first_size { return Place { index: 0, offset: at } }
 
-  position = @front_position + at
-
-  // Pieces tend to be of like sizes, so start where the byte would be if they were all equal, and
-  // widen the range until it has the byte. On a long list that saves most of the cache misses.
-  var low = at / @size.ceil_div(@count()), high = low + 1, stride = 1
-  while @entries[low].position > position {
-    invariant 0 <= low < high <= @count() and stride > 0
-    decreases low
-
-    (low, high) = (max(low - stride, 0), low)
-    stride *= 2
-  }
-
-  while high < @count() and @entries[high].position <= position {
-    invariant 0 <= low < high <= @count() and stride > 0 and @entries[low].position <= position
-    decreases @count() - high
-
-    (low, high) = (high, min(high + stride, @count()))
-    stride *= 2
-  }
-
-  while high - low > 1 {
-    // The byte is in one of the pieces in low..high.
-    invariant 0 <= low < high <= @count() and @entries[low].position <= position
-    invariant high == @count() or position < @entries[high].position
-    decreases high - low
-
-    middle = (low + high) / 2
-    if @entries[middle].position <= position { low = middle } else { high = middle }
-  }
-
-  proof position_is_offset(@entries.items(), @front_position, @front_position + @size, low)
-  Place { index: low, offset: position - @entries[low].position }
+  rest = @rest else panic("bytes past the first piece are in the queue")
+  place = rest.locate(at - first_size)
+  Place { index: place.index + 1, offset: place.offset }
 }
 
 pub fn PieceList.push_back(edit self, take piece: Piece) {
-  claim @contents() == old @contents() + old piece.bytes()
-  claim @count() == old @count() + 1 and identical(@piece(@count() - 1), old piece)
-  claim every index in 0..old @count() { identical(@piece(index), (old self).piece(index)) }
+  tested claim @contents() == old @contents() + old piece.bytes()
+  tested claim @count() == old @count() + 1 and identical(@piece(@count() - 1), old piece)
+  tested claim every index in 0..old @count() { identical(@piece(index), (old self).piece(index)) }
 
-  position = @front_position + @size
   @size += piece.size()
-  @entries.push_back(Entry { position, piece })
+  if @first is none { @first = piece } else { queue_in(edit @rest).push_back(piece) }
 }
 
 pub fn PieceList.push_front(edit self, take piece: Piece) {
-  claim @contents() == old piece.bytes() + old @contents()
-  claim @count() == old @count() + 1 and identical(@piece(0), old piece)
-  claim every index in 1..@count() { identical(@piece(index), (old self).piece(index - 1)) }
+  tested claim @contents() == old piece.bytes() + old @contents()
+  tested claim @count() == old @count() + 1 and identical(@piece(0), old piece)
+  tested claim every index in 1..@count() { identical(@piece(index), (old self).piece(index - 1)) }
 
-  @front_position -= piece.size()
   @size += piece.size()
-  @entries.push_front(Entry { position: @front_position, piece })
+  if @first.take() is some(second) { queue_in(edit @rest).push_front(second) }
+  @first = piece
+}
+
+fn queue_in(edit rest: Box<PieceQueue>?) -> edit PieceQueue {
+  if rest is none { rest = Box.of(PieceQueue()) }
+  edit queue = rest else panic("it's just been made")
+  queue.value
 }
 
 pub fn PieceList.pop_back(edit self) -> Piece {
   require @size > 0
-  claim @contents() + result.bytes() == old @contents()
-  claim @count() == old @count() - 1 and identical(result, (old self).piece(@count()))
-  claim every index in 0..@count() { identical(@piece(index), (old self).piece(index)) }
+  tested claim @contents() + result.bytes() == old @contents()
+  tested claim @count() == old @count() - 1 and identical(result, (old self).piece(@count()))
+  tested claim every index in 0..@count() { identical(@piece(index), (old self).piece(index)) }
 
-  Entry { piece, .. } = @entries.pop_back() else panic("a list with bytes has a piece")
+  piece = if edit @rest is some(rest) and rest.size > 0 {
+    rest.pop_back()
+  } else {
+    @first.take() else panic("a list with bytes has a piece")
+  }
+
   @size -= piece.size()
   piece
 }
 
 pub fn PieceList.pop_front(edit self) -> Piece {
   require @size > 0
-  claim result.bytes() + @contents() == old @contents()
-  claim @count() == old @count() - 1 and identical(result, (old self).piece(0))
-  claim every index in 0..@count() { identical(@piece(index), (old self).piece(index + 1)) }
+  tested claim result.bytes() + @contents() == old @contents()
+  tested claim @count() == old @count() - 1 and identical(result, (old self).piece(0))
+  tested claim every index in 0..@count() { identical(@piece(index), (old self).piece(index + 1)) }
 
-  Entry { piece, .. } = @entries.pop_front() else panic("a list with bytes has a piece")
-  @front_position += piece.size()
+  piece = @first.take() else panic("a list with bytes has a piece")
+  if edit @rest is some(rest) and rest.size > 0 { @first = rest.pop_front() }
   @size -= piece.size()
   piece
 }
 
 // All the bytes, as one flat array.
-pub spec fn PieceList.contents(self) -> [u8] { joined(@entries.items()) }
+pub spec fn PieceList.contents(self) -> [u8] {
+  first = @first else return []
+  rest = @rest else return first.bytes()
+  first.bytes() + rest.contents()
+}
 
 pub spec fn PieceList.bytes_before(self, index: Int) -> [u8] {
-  joined(@entries.items()[..index.clamp(0, @entries.size)])
-}
-
-spec fn joined(entries: [Entry]) -> [u8] { entries.flat_map(entry => entry.piece.bytes()) }
-
-// Whether the pieces cover the positions in start..end, each beginning where the one before it
-// ends.
-spec fn are_end_to_end(entries: [Entry], start: Int, end: Int) -> Bool {
-  if entries.size == 0 { return start == end }
-  last = entries[entries.size - 1]
-  entries[0].position == start
-    and last.position + last.piece.size() == end
-    and every i in 1..entries.size {
-      entries[i].position == entries[i - 1].position + entries[i - 1].piece.size()
-    }
-}
-
-proof fn position_is_offset(entries: [Entry], start: Int, end: Int, index: Int) {
-  require are_end_to_end(entries, start, end), 0 <= index < entries.size
-  claim entries[index].position == start + joined(entries[..index]).size
-
-  if index > 0 { position_is_offset(entries, start, end, index - 1) }
+  if index <= 0 { return [] }
+  first = @first else return []
+  rest = @rest else return first.bytes()
+  first.bytes() + rest.bytes_before(index - 1)
 }
 
 // A piece's bytes are where bytes_before says.
@@ -166,4 +129,6 @@ pub proof fn piece_is_in_place(list: PieceList, index: Int) {
   claim list.bytes_before(index + 1) == list.contents()[..list.bytes_before(index + 1).size]
   claim list.piece(index).bytes()
     == list.contents()[list.bytes_before(index).size..list.bytes_before(index + 1).size]
+
+  if index > 0 and list.rest is some(rest) { piece_queue.piece_is_in_place(rest.value, index - 1) }
 }

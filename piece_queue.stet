@@ -1,0 +1,171 @@
+// The pieces that follow a chain's first. This module keeps track of where each one is, and never
+// copies their bytes.
+
+import ./chunk { ChunkId }
+import ./piece { Piece }
+
+// A position counts from a fixed origin and not from the front, so it stays right as pieces come
+// and go at either end. It's negative for a piece that was added before the origin.
+type Entry { position: Int, piece: Piece }
+
+pub type PieceQueue {
+  entries: Deque<Entry> = Deque(),
+  front_position: Int = 0,
+  pub readonly size: Size = 0,
+}
+  tested claim @size == @contents().size
+  tested claim are_end_to_end(@entries.items(), @front_position, @front_position + @size)
+
+// Where a byte is: the index of its piece, and its offset in that piece.
+pub data Place { index: Size, offset: Size }
+
+pub fn PieceQueue.new() -> PieceQueue {
+  tested claim result.contents() == []
+
+  PieceQueue {}
+}
+
+pub fn PieceQueue.count(self) -> Size { @entries.size }
+
+pub fn PieceQueue.piece(self, index: Int) -> read Piece {
+  require 0 <= index < @count()
+
+  @entries[index].piece
+}
+
+pub fn PieceQueue.has_chunk(self, id: ChunkId) -> Bool {
+  @entries.any(entry => entry.piece.chunk_id() == id)
+}
+
+// The total size of the storage that the pieces keep alive, with each chunk counted once.
+pub fn PieceQueue.storage_size(self) -> Size {
+  var total = 0, seen = Set<ChunkId>()
+  for entry in @entries {
+    if entry.piece.chunk_id() is some(id) and not seen.add(id) { continue }
+    total += entry.piece.storage_size()
+  }
+
+  total
+}
+
+// Finds the byte that's `at` bytes from the front, in at most logarithmic time.
+pub fn PieceQueue.locate(self, at: Int) -> Place {
+  require 0 <= at < @size
+  tested claim result.index < @count() and result.offset < @piece(result.index).size()
+  tested claim @bytes_before(result.index).size + result.offset == at
+
+  position = @front_position + at
+
+  // Pieces tend to be of like sizes, so start where the byte would be if they were all equal, and
+  // widen the range until it has the byte. On a long queue that saves most of the cache misses.
+  var low = at / @size.ceil_div(@count()), high = low + 1, stride = 1
+  while @entries[low].position > position {
+    invariant 0 <= low < high <= @count() and stride > 0
+    decreases low
+
+    (low, high) = (max(low - stride, 0), low)
+    stride *= 2
+  }
+
+  while high < @count() and @entries[high].position <= position {
+    invariant 0 <= low < high <= @count() and stride > 0 and @entries[low].position <= position
+    decreases @count() - high
+
+    (low, high) = (high, min(high + stride, @count()))
+    stride *= 2
+  }
+
+  while high - low > 1 {
+    // The byte is in one of the pieces in low..high.
+    invariant 0 <= low < high <= @count() and @entries[low].position <= position
+    invariant high == @count() or position < @entries[high].position
+    decreases high - low
+
+    middle = (low + high) / 2
+    if @entries[middle].position <= position { low = middle } else { high = middle }
+  }
+
+  proof position_is_offset(@entries.items(), @front_position, @front_position + @size, low)
+  Place { index: low, offset: position - @entries[low].position }
+}
+
+pub fn PieceQueue.push_back(edit self, take piece: Piece) {
+  tested claim @contents() == old @contents() + old piece.bytes()
+  tested claim @count() == old @count() + 1 and identical(@piece(@count() - 1), old piece)
+  tested claim every index in 0..old @count() { identical(@piece(index), (old self).piece(index)) }
+
+  position = @front_position + @size
+  @size += piece.size()
+  @entries.push_back(Entry { position, piece })
+}
+
+pub fn PieceQueue.push_front(edit self, take piece: Piece) {
+  tested claim @contents() == old piece.bytes() + old @contents()
+  tested claim @count() == old @count() + 1 and identical(@piece(0), old piece)
+  tested claim every index in 1..@count() { identical(@piece(index), (old self).piece(index - 1)) }
+
+  @front_position -= piece.size()
+  @size += piece.size()
+  @entries.push_front(Entry { position: @front_position, piece })
+}
+
+pub fn PieceQueue.pop_back(edit self) -> Piece {
+  require @size > 0
+  tested claim @contents() + result.bytes() == old @contents()
+  tested claim @count() == old @count() - 1 and identical(result, (old self).piece(@count()))
+  tested claim every index in 0..@count() { identical(@piece(index), (old self).piece(index)) }
+
+  Entry { piece, .. } = @entries.pop_back() else panic("a queue with bytes has a piece")
+  @size -= piece.size()
+  piece
+}
+
+pub fn PieceQueue.pop_front(edit self) -> Piece {
+  require @size > 0
+  tested claim result.bytes() + @contents() == old @contents()
+  tested claim @count() == old @count() - 1 and identical(result, (old self).piece(0))
+  tested claim every index in 0..@count() { identical(@piece(index), (old self).piece(index + 1)) }
+
+  Entry { piece, .. } = @entries.pop_front() else panic("a queue with bytes has a piece")
+  @front_position += piece.size()
+  @size -= piece.size()
+  piece
+}
+
+// All the bytes, as one flat array.
+pub spec fn PieceQueue.contents(self) -> [u8] { joined(@entries.items()) }
+
+pub spec fn PieceQueue.bytes_before(self, index: Int) -> [u8] {
+  joined(@entries.items()[..index.clamp(0, @entries.size)])
+}
+
+spec fn joined(entries: [Entry]) -> [u8] { entries.flat_map(entry => entry.piece.bytes()) }
+
+// Whether the pieces cover the positions in start..end, each beginning where the one before it
+// ends.
+spec fn are_end_to_end(entries: [Entry], start: Int, end: Int) -> Bool {
+  if entries.size == 0 { return start == end }
+  last = entries[entries.size - 1]
+  entries[0].position == start
+    and last.position + last.piece.size() == end
+    and every i in 1..entries.size {
+      entries[i].position == entries[i - 1].position + entries[i - 1].piece.size()
+    }
+}
+
+proof fn position_is_offset(entries: [Entry], start: Int, end: Int, index: Int) {
+  require are_end_to_end(entries, start, end), 0 <= index < entries.size
+  claim entries[index].position == start + joined(entries[..index]).size
+
+  if index > 0 { position_is_offset(entries, start, end, index - 1) }
+}
+
+// A piece's bytes are where bytes_before says.
+pub proof fn piece_is_in_place(queue: PieceQueue, index: Int) {
+  require 0 <= index < queue.count()
+  claim queue.bytes_before(index + 1) == queue.bytes_before(index) + queue.piece(index).bytes()
+  claim queue.bytes_before(index + 1).size <= queue.size
+  claim queue.bytes_before(index + 1) == queue.contents()[..queue.bytes_before(index + 1).size]
+  claim queue.piece(index).bytes()
+    == queue.contents()[queue.bytes_before(index).size..queue.bytes_before(index + 1).size]
+}
