@@ -47,7 +47,7 @@ pub fn Chain.is_empty(self) -> Bool { @size() == 0 }
 
 // The number of bytes that this chain keeps alive: the whole of each chunk that it refers to,
 // counted once, and the whole of each buffer that it has copied small pieces to. It can be less
-// than the size if the chain has the same bytes twice. This visits every piece.
+// than the size if the chain has the same bytes twice.
 pub fn Chain.retained(self) -> Size { @pieces.storage_size() }
 
 // The number of bytes that have been copied for this chain, and for those that were joined to it.

@@ -2,7 +2,11 @@
 // copies their bytes.
 
 import ./chunk { ChunkId }
+import ./ledger { Ledger }
 import ./piece { Piece }
+
+// Up to this many pieces are quicker to look through, when they're counted, than to keep track of.
+const max_unrecorded = 8
 
 // A position counts from a fixed origin and not from the front, so it stays right as pieces come
 // and go at either end. It's negative for a piece that was added before the origin.
@@ -11,6 +15,8 @@ type Entry { position: Int, piece: Piece }
 pub type PieceQueue {
   entries: Deque<Entry> = Deque(),
   front_position: Int = 0,
+  // It's started when the queue first grows past max_unrecorded, and then has every piece.
+  ledger: Ledger? = none,
   pub readonly size: Size = 0,
 }
   tested claim @size == @contents().size
@@ -34,18 +40,40 @@ pub fn PieceQueue.piece(self, index: Int) -> read Piece {
 }
 
 pub fn PieceQueue.has_chunk(self, id: ChunkId) -> Bool {
-  @entries.any(entry => entry.piece.chunk_id() == id)
+  if @ledger is some(kept) { kept.has_chunk(id) } else { @has_chunk_before(@count(), id) }
+}
+
+fn PieceQueue.has_chunk_before(self, end: Size, id: ChunkId) -> Bool {
+  for index in 0..end {
+    if @piece(index).chunk_id() == id { return true }
+  }
+
+  false
 }
 
 // The total size of the storage that the pieces keep alive, with each chunk counted once.
 pub fn PieceQueue.storage_size(self) -> Size {
-  var total = 0, seen = Set<ChunkId>()
-  for entry in @entries {
-    if entry.piece.chunk_id() is some(id) and not seen.add(id) { continue }
+  if @ledger is some(kept) { return kept.total }
+
+  var total = 0
+  for index, entry in @entries {
+    if entry.piece.chunk_id() is some(id) and @has_chunk_before(index, id) { continue }
     total += entry.piece.storage_size()
   }
 
   total
+}
+
+// Tells the ledger of a piece that's about to be added.
+inline fn PieceQueue.record(edit self, piece: Piece) {
+  if @ledger is none and @count() >= max_unrecorded { @ledger = ledger_of(@entries) }
+  if edit @ledger is some(kept) { kept.add(piece) }
+}
+
+fn ledger_of(entries: Deque<Entry>) -> Ledger {
+  var started = Ledger()
+  for entry in entries { started.add(entry.piece) }
+  started
 }
 
 // Finds the byte that's `at` bytes from the front, in at most logarithmic time.
@@ -94,6 +122,7 @@ pub fn PieceQueue.push_back(edit self, take piece: Piece) {
   tested claim @count() == old @count() + 1 and identical(@piece(@count() - 1), old piece)
   tested claim every index in 0..old @count() { identical(@piece(index), (old self).piece(index)) }
 
+  @record(piece)
   position = @front_position + @size
   @size += piece.size()
   @entries.push_back(Entry { position, piece })
@@ -104,6 +133,7 @@ pub fn PieceQueue.push_front(edit self, take piece: Piece) {
   tested claim @count() == old @count() + 1 and identical(@piece(0), old piece)
   tested claim every index in 1..@count() { identical(@piece(index), (old self).piece(index - 1)) }
 
+  @record(piece)
   @front_position -= piece.size()
   @size += piece.size()
   @entries.push_front(Entry { position: @front_position, piece })
@@ -116,6 +146,7 @@ pub fn PieceQueue.pop_back(edit self) -> Piece {
   tested claim every index in 0..@count() { identical(@piece(index), (old self).piece(index)) }
 
   Entry { piece, .. } = @entries.pop_back() else panic("a queue with bytes has a piece")
+  if edit @ledger is some(kept) { kept.remove(piece) }
   @size -= piece.size()
   piece
 }
@@ -127,6 +158,7 @@ pub fn PieceQueue.pop_front(edit self) -> Piece {
   tested claim every index in 0..@count() { identical(@piece(index), (old self).piece(index + 1)) }
 
   Entry { piece, .. } = @entries.pop_front() else panic("a queue with bytes has a piece")
+  if edit @ledger is some(kept) { kept.remove(piece) }
   @front_position += piece.size()
   @size -= piece.size()
   piece

@@ -61,7 +61,22 @@ fn a_byte_at_a_time() {
   check(chain.front() == List.filled_by(size, at => u8(at % 251)), "the compacted bytes")
 }
 
+// The count is read at every step, while the chain has up to half a million chunks.
+fn counts_of_a_long_backlog() {
+  var chain = Chain()
+  for added in 1..=piece_count {
+    chain.append(Chunk(List.filled(300, u8(0))))
+    check(chain.retained() == 300 * added, "the count as the backlog grows")
+  }
+
+  while not chain.is_empty() {
+    chain.advance(min(170, chain.size()))
+    check(0 <= chain.retained() - chain.size() < 300, "the count as the backlog drains")
+  }
+}
+
 fn main() {
+  counts_of_a_long_backlog()
   half_a_terabyte()
   a_long_needle_in_single_bytes()
   a_byte_at_a_time()

@@ -87,3 +87,20 @@ test "the largest policy doesn't overflow" {
   chain.advance(1)
   expect chain.size() == 1999 and chain.piece_count() == 1 and chain.copied() == 2000
 }
+
+test "a chunk counts once however long the chain grows, and until its last piece goes" {
+  pieces = each(1..=14)
+  payload = zeros(1000)
+  var chain = Chain()
+  for added in 1..=pieces {
+    chain.append(payload)
+    chain.append(zeros(300))
+    expect chain.retained() == 1000 + 300 * added
+  }
+
+  from_front = each(true, false)
+  for left in reverse 0..pieces {
+    if from_front { chain.advance(1300) } else { chain.drop_back(1300) }
+    expect chain.retained() == if left == 0 { 0 } else { 1000 + 300 * left }
+  }
+}
