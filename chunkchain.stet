@@ -103,9 +103,7 @@ pub fn Chain.prepend_chain(edit self, take other: Chain) uses Random {
 pub fn Chain.front(self) -> [u8] {
   tested claim result.is_prefix_of(@contents()) and result.is_empty() == @is_empty()
 
-  if @is_empty() { return [] }
-  proof piece_list.piece_is_in_place(@pieces, 0)
-  @pieces.piece(0).bytes()
+  @pieces.front()
 }
 
 // Lists the front of the chain for a gathering write, as at most max_count slices that hold at most
@@ -155,15 +153,25 @@ fn Chain.drop_front(edit self, count: Size) {
     invariant 0 <= left <= count and @contents() == (old @contents())[count - left..]
     decreases left
 
-    var piece = @pieces.pop_front()
-    if piece.size() > left {
-      piece.drop_front(left)
-      @add_front(piece)
-      return
-    }
-
-    left -= piece.size()
+    if left < @pieces.first_size() { return @trim_first(left) }
+    left -= @pieces.pop_front().size()
   }
+}
+
+// Drops some of the first piece. If what's left is small, it may have to be merged or copied out.
+inline fn Chain.trim_first(edit self, count: Size) {
+  require count < @pieces.first_size()
+
+  if @copier.policy.is_small(@pieces.first_size() - count) { return @trim_first_to_small(count) }
+  @pieces.edit_first((edit first) => first.drop_front(count))
+}
+
+fn Chain.trim_first_to_small(edit self, count: Size) {
+  require count < @pieces.first_size()
+
+  var piece = @pieces.pop_front()
+  piece.drop_front(count)
+  @add_front(piece)
 }
 
 // Drops the last count bytes.
@@ -194,7 +202,7 @@ pub fn Chain.drop_back(edit self, count: Int) fails OutOfRange {
 }
 
 // Removes the first count bytes and returns them, or returns none if there aren't that many.
-pub fn Chain.split_front(edit self, count: Int) -> Chain? {
+pub inline fn Chain.split_front(edit self, count: Int) -> Chain? {
   tested claim (result is not none) == (0 <= count <= old @size())
   tested claim if result is some(front) {
     front.size() == count and front.contents() + @contents() == old @contents()
@@ -202,7 +210,19 @@ pub fn Chain.split_front(edit self, count: Int) -> Chain? {
     identical(self, old self)
   }
 
+  if 0 < count < @pieces.first_size() {
+    var front = Chain(@copier.policy)
+    front.pieces.push_back(front.copier.unpinned_part(@pieces.piece(0), 0, count))
+    @trim_first(count)
+    return front
+  }
+
   if not 0 <= count <= @size() { return none }
+  @split_off_pieces(count)
+}
+
+fn Chain.split_off_pieces(edit self, count: Size) -> Chain {
+  require count <= @size()
 
   var front = Chain(@copier.policy)
   while front.size() < count {
@@ -210,13 +230,11 @@ pub fn Chain.split_front(edit self, count: Int) -> Chain? {
     decreases count - front.size()
 
     wanted = count - front.size()
-    var piece = @pieces.pop_front()
-    if piece.size() <= wanted {
-      front.add_back(piece)
+    if @pieces.first_size() <= wanted {
+      front.add_back(@pieces.pop_front())
     } else {
-      front.add_back(front.copier.part(piece, 0, wanted))
-      piece.drop_front(wanted)
-      @add_front(piece)
+      front.add_back(front.copier.part(@pieces.piece(0), 0, wanted))
+      @trim_first(wanted)
     }
   }
 
@@ -288,7 +306,12 @@ fn Chain.add_back(edit self, take piece: Piece) {
   tested claim @contents() == old @contents() + old piece.bytes()
   tested claim @copier.policy == old @copier.policy
 
-  if @merges_at_back(piece.size()) { piece = @copier.merged(@pieces.pop_back(), piece) }
+  if @merges_at_back(piece.size()) {
+    is_smaller = piece.size() <= @pieces.last_size()
+    if is_smaller and @copier.append_in_place(edit @pieces, piece.bytes()) { return }
+    piece = @copier.merged(@pieces.pop_back(), piece)
+  }
+
   @pieces.push_back(@copier.unpinned(piece))
 }
 
@@ -302,12 +325,11 @@ fn Chain.add_front(edit self, take piece: Piece) {
 }
 
 fn Chain.merges_at_back(self, size: Size) -> Bool {
-  count = @pieces.count()
-  count > 0 and @copier.policy.should_merge(@pieces.piece(count - 1).size(), size)
+  @size() > 0 and @copier.policy.should_merge(@pieces.last_size(), size)
 }
 
 fn Chain.merges_at_front(self, size: Size) -> Bool {
-  @pieces.count() > 0 and @copier.policy.should_merge(size, @pieces.piece(0).size())
+  @size() > 0 and @copier.policy.should_merge(size, @pieces.first_size())
 }
 
 // No two neighbors would fit in the threshold together. Each piece above the threshold is shared,

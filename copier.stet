@@ -81,6 +81,16 @@ pub fn Copier.append(edit self, edit piece: Piece, bytes: [u8]) {
   if not piece.grow_back(bytes) { panic("the new buffer has room") }
 }
 
+// Copies bytes into the room after the last piece. Returns false if there isn't enough.
+pub inline fn Copier.append_in_place(edit self, edit pieces: PieceList, bytes: [u8]) -> Bool {
+  require pieces.size > 0
+  proved require pieces.last_size() + bytes.size <= @policy.copy_threshold
+
+  if not pieces.grow_back(bytes) { return false }
+  @copied += bytes.size
+  true
+}
+
 // Makes one piece out of two, by copying the smaller to the larger.
 pub fn Copier.merged(edit self, take first: Piece, take second: Piece) -> Piece {
   proved require first.size() + second.size() <= @policy.copy_threshold
@@ -104,6 +114,17 @@ pub fn Copier.part(edit self, piece: Piece, start: Size, end: Size) -> Piece {
   tested claim if piece.size() > @policy.copy_threshold { @copied == old @copied }
 
   piece.shared_part(start, end) else @copy_small(piece.bytes()[start..end])
+}
+
+// The same as `part` and then `unpinned`, but a sliver never refers to its chunk.
+pub inline fn Copier.unpinned_part(edit self, piece: Piece, start: Size, end: Size) -> Piece {
+  require start < end <= piece.size()
+
+  if piece.chunk_id() is none or @policy.is_sliver(end - start, piece.storage_size()) {
+    return @copy_small(piece.bytes()[start..end])
+  }
+
+  piece.shared_part(start, end) else panic("it's in a chunk")
 }
 
 // Copies a sliver out of its chunk, and returns any other piece as it is.

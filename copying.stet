@@ -8,6 +8,7 @@ pub fn Chain.append_copy(edit self, bytes: [u8]) uses Random {
 
   if bytes.is_empty() { return }
   if @merges_at_back(bytes.size) {
+    if @copier.append_in_place(edit @pieces, bytes) { return }
     var last = @pieces.pop_back()
     @copier.append(edit last, bytes)
     @pieces.push_back(last)
@@ -23,9 +24,7 @@ pub fn Chain.prepend_copy(edit self, bytes: [u8]) uses Random {
 
   if bytes.is_empty() { return }
   if @merges_at_front(bytes.size) {
-    var first = @pieces.pop_front()
-    @copier.prepend(edit first, bytes)
-    @pieces.push_front(first)
+    @pieces.edit_first((edit first) => @copier.prepend(edit first, bytes))
   } else {
     piece = @copier.copy_of(bytes)
     @add_front(@copier.admitted(piece))

@@ -32,6 +32,21 @@ pub fn PieceList.piece(self, index: Int) -> read Piece {
   rest.piece(index - 1)
 }
 
+// The first piece's bytes, which are empty only if the list is.
+pub inline fn PieceList.front(self) -> [u8] {
+  first = @first else return []
+  first.bytes()
+}
+
+// The size of the first piece, or 0 if there's none.
+pub inline fn PieceList.first_size(self) -> Size { @first?.size() else 0 }
+
+// The size of the last piece, or 0 if there's none.
+pub inline fn PieceList.last_size(self) -> Size {
+  if @rest is some(rest) and rest.count() > 0 { return rest.piece(rest.count() - 1).size() }
+  @first_size()
+}
+
 // The total size of the storage that the pieces keep alive, with each chunk counted once.
 pub fn PieceList.storage_size(self) -> Size {
   first = @first else return 0
@@ -46,11 +61,10 @@ pub fn PieceList.locate(self, at: Int) -> Place {
   tested claim result.index < @count() and result.offset < @piece(result.index).size()
   tested claim @bytes_before(result.index).size + result.offset == at
 
-  first_size = @piece(0).size()
-  if at < first_size { return Place { index: 0, offset: at } }
+  if at < @first_size() { return Place { index: 0, offset: at } }
 
   rest = @rest else panic("bytes past the first piece are in the queue")
-  place = rest.locate(at - first_size)
+  place = rest.locate(at - @first_size())
   Place { index: place.index + 1, offset: place.offset }
 }
 
@@ -105,6 +119,32 @@ pub fn PieceList.pop_front(edit self) -> Piece {
   if edit @rest is some(rest) and rest.size > 0 { @first = rest.pop_front() }
   @size -= piece.size()
   piece
+}
+
+// Changes the first piece where it is.
+pub inline fn PieceList.edit_first(edit self, change: fn(edit Piece)) {
+  require @size > 0
+
+  edit first = @first else panic("a list with bytes has a piece")
+  others = @size - first.size()
+  change(edit first)
+  @size = others + first.size()
+}
+
+// Copies bytes into the room after the last piece. Returns false if there isn't enough.
+pub inline fn PieceList.grow_back(edit self, bytes: [u8]) -> Bool {
+  require @size > 0
+  tested claim @contents() == if result { old @contents() + bytes } else { old @contents() }
+
+  has_grown = if edit @rest is some(rest) and rest.size > 0 {
+    rest.grow_back(bytes)
+  } else {
+    edit first = @first else panic("a list with bytes has a piece")
+    first.grow_back(bytes)
+  }
+
+  if has_grown { @size += bytes.size }
+  has_grown
 }
 
 // All the bytes, as one flat array.

@@ -164,6 +164,17 @@ pub fn PieceQueue.pop_front(edit self) -> Piece {
   piece
 }
 
+// Copies bytes into the room after the last piece. Returns false if there isn't enough.
+pub inline fn PieceQueue.grow_back(edit self, bytes: [u8]) -> Bool {
+  require @size > 0
+  tested claim @contents() == if result { old @contents() + bytes } else { old @contents() }
+
+  edit last = @entries.last() else panic("a queue with bytes has a piece")
+  if not last.piece.grow_back(bytes) { return false }
+  @size += bytes.size
+  true
+}
+
 // All the bytes, as one flat array.
 pub spec fn PieceQueue.contents(self) -> [u8] { joined(@entries.items()) }
 

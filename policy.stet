@@ -17,9 +17,9 @@ internal fn Policy.should_merge(self, first: Size, second: Size) -> Bool {
   first + second <= @copy_threshold
 }
 
-// A sliver is a small piece of a huge chunk. This divides, since a product could overflow.
+// A sliver is a small piece of a huge chunk. The product may not fit in an Int.
 internal fn Policy.is_sliver(self, size: Size, storage_size: Size) -> Bool {
-  @is_small(size) and storage_size / @huge_ratio >= @copy_threshold
+  @is_small(size) and storage_size >= i128(@huge_ratio) * @copy_threshold
 }
 
 // The room to leave on each side of a merged piece. It grows with the piece, so that a run of tiny
