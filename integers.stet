@@ -10,6 +10,7 @@ pub type Width = Int where 1 <= it <= 8
 pub fn Chain.get(self, at: Int) -> u8? {
   tested claim result == @contents().get(at)
 
+  if @pieces.front().get(at) is some(byte) { return byte }
   if not 0 <= at < @size() { return none }
   place = @pieces.locate(at)
   proof piece_list.piece_is_in_place(@pieces, place.index)
@@ -24,12 +25,19 @@ pub fn Chain.le32(self, at: Int) -> u32? { u32(try @unsigned(at, 4, :little)) }
 pub fn Chain.le64(self, at: Int) -> u64? { @unsigned(at, 8, :little) }
 
 // Reads an unsigned integer of any width, such as a length of three bytes.
-pub fn Chain.unsigned(self, at: Int, width: Width, order: ByteOrder) -> u64? {
+pub inline fn Chain.unsigned(self, at: Int, width: Width, order: ByteOrder) -> u64? {
   tested claim (result is not none) == (0 <= at <= @size() - width)
   tested claim if result is some(value) { value == number_in(@contents()[at..at + width], order) }
 
-  if not 0 <= at <= @size() - width { return none }
-  word = load_word(@pieces, at, width)
+  front = @pieces.front()
+  word = if 0 <= at <= front.size - width and front.size >= 8 {
+    word_in(front, at)
+  } else if 0 <= at <= @size() - width {
+    load_word(@pieces, at, width)
+  } else {
+    return none
+  }
+
   proof low_bytes_are_number(word, @contents()[at..at + width], order)
   number_in_low_bytes(word, width, order)
 }
@@ -42,6 +50,15 @@ pub fn Chain.signed(self, at: Int, width: Width, order: ByteOrder) -> Int? {
   }
 
   sign_extended(try @unsigned(at, width, order), width)
+}
+
+// Returns a word whose low bytes are those from `at` on. Near the end it loads the last eight bytes
+// and shifts them, since a branch on that would often be mispredicted in a short message.
+inline fn word_in(bytes: [u8], at: Size) -> u64 {
+  require at < bytes.size, bytes.size >= 8
+
+  start = min(at, bytes.size - 8)
+  bytes.load_le64(start) >> (8 * (at - start))
 }
 
 // Returns a word whose low bytes are those at `at`, with the first lowest. The rest may be
