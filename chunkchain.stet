@@ -10,6 +10,7 @@ import ./matcher { Matcher }
 import ./piece { Piece }
 import ./piece_list { PieceList }
 import ./policy
+import ./scan
 
 pub type Chunk = chunk.Chunk
 pub type Policy = policy.Policy

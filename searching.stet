@@ -12,13 +12,27 @@ pub fn Chain.find(self, byte: u8, start: Int = 0) -> Int? {
 
 // Returns the first position at or after start where the needle begins. To carry on once more bytes
 // have arrived, start at the earlier size minus the needle's, even if that's negative.
-pub fn Chain.find_bytes(self, needle: [u8], start: Int = 0) -> Int? {
+pub inline fn Chain.find_bytes(self, needle: [u8], start: Int = 0) -> Int? {
   tested claim if result is some(at) { start <= at and appears_at(@contents(), needle, at) }
   tested claim every at in max(start, 0)..(result else @size() + 1) {
     not appears_at(@contents(), needle, at)
   }
 
   first = max(start, 0)
+  front = @pieces.front()
+  if needle.size > 0 and first <= front.size - needle.size - scan.window {
+    offset = scan.first_candidate(front[first..], needle)
+    if offset < scan.window and (needle.size <= 2 or front[first + offset..].starts_with(needle)) {
+      return first + offset
+    }
+  }
+
+  @find_across_seams(needle, first)
+}
+
+fn Chain.find_across_seams(self, needle: [u8], first: Int) -> Int? {
+  require first >= 0
+
   if first > @size() - needle.size { return none }
   if needle.is_empty() { return first }
 

@@ -58,3 +58,21 @@ test "a needle that's taken from the text, from every start" (
   needle = flat[needle_start % 32..].first_items(needle_size % 16)
   for start in -1..=flat.size + 1 { check_searches(chain, flat, needle, start) }
 }
+
+// The near miss has the needle's first and last bytes, which are all that the scan compares.
+test "a needle is found wherever it is in a long piece, with or without a near miss before it" {
+  needle = each("\n", "\r\n", "\r-\n", "\r--------\n").bytes
+  near_miss = each(none, 3, 70)
+  seam = each(1, 128, 129, 130, 131, 139, 270)
+  for at in [0, 1, 14, 63, 64, 65, 126, 127, 128, 129, 200, 260] {
+    var flat = List.filled(270, u8('.'))
+    if near_miss is some(miss) and needle.size > 2 {
+      (flat[miss], flat[miss + needle.size - 1]) = ('\r', '\n')
+    }
+
+    flat[at..at + needle.size].copy_from(needle)
+    var chain = chain_of([])
+    for part in [flat[..seam], flat[seam..]] { chain.append_copy(part) }
+    for start in [-1, 1, at, at + 1] { check_searches(chain, flat, needle, start) }
+  }
+}
