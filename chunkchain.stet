@@ -75,10 +75,15 @@ pub fn Chain.prepend(edit self, added: Chunk) {
 }
 
 // Moves another chain's bytes to the back of this one.
-pub fn Chain.append_chain(edit self, take other: Chain) uses Random {
+pub inline fn Chain.append_chain(edit self, take other: Chain) uses Random {
   tested claim @contents() == old @contents() + old other.contents()
 
   @copier.absorb(other.copier)
+  if other.pieces.count() == 1 { return @add_back(@copier.admitted(other.pieces.pop_front())) }
+  @append_pieces(other)
+}
+
+fn Chain.append_pieces(edit self, take other: Chain) {
   while not other.is_empty() {
     invariant @contents() + other.contents() == old @contents() + old other.contents()
     decreases other.size()
@@ -308,12 +313,14 @@ fn Chain.add_back(edit self, take piece: Piece) {
   tested claim @copier.policy == old @copier.policy
 
   if @merges_at_back(piece.size()) {
-    is_smaller = piece.size() <= @pieces.last_size()
-    if is_smaller and @copier.append_in_place(edit @pieces, piece.bytes()) { return }
-    piece = @copier.merged(@pieces.pop_back(), piece)
+    @pieces.edit_last((edit last) => {
+      @copier.merge(edit last, edit piece)
+      @copier.unpin(edit last)
+    })
+  } else {
+    @copier.unpin(edit piece)
+    @pieces.push_back(piece)
   }
-
-  @pieces.push_back(@copier.unpinned(piece))
 }
 
 fn Chain.add_front(edit self, take piece: Piece) {
@@ -321,8 +328,13 @@ fn Chain.add_front(edit self, take piece: Piece) {
   tested claim @contents() == old piece.bytes() + old @contents()
   tested claim @copier.policy == old @copier.policy
 
-  if @merges_at_front(piece.size()) { piece = @copier.merged(piece, @pieces.pop_front()) }
-  @pieces.push_front(@copier.unpinned(piece))
+  if @merges_at_front(piece.size()) {
+    var next = @pieces.pop_front()
+    @copier.merge(edit piece, edit next)
+  }
+
+  @copier.unpin(edit piece)
+  @pieces.push_front(piece)
 }
 
 fn Chain.merges_at_back(self, size: Size) -> Bool {

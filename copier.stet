@@ -11,24 +11,20 @@ pub fn Copier.new(policy: Policy) -> Copier { Copier { policy } }
 // Takes over the count of a chain that's been joined to this one.
 pub fn Copier.absorb(edit self, other: Copier) { @copied += other.copied }
 
-pub fn Copier.copy_of(
-  edit self,
-  bytes: [u8],
-  room_before: Size = 0,
-  room_after: Size = 0,
-) -> Piece {
+pub inline fn Copier.copy_of(edit self, bytes: [u8]) -> Piece {
   require bytes.size > 0
 
   @copied += bytes.size
-  Piece.copy_of(bytes, room_before, room_after)
+  Piece.copy_of(bytes)
 }
 
-// Every copy that the user didn't ask for is made here, or goes into a piece's room.
-fn Copier.copy_small(edit self, bytes: [u8], room_before: Size = 0, room_after: Size = 0) -> Piece {
+// Every copy that the user didn't ask for is made here or by make_room, or goes into a piece's
+// room.
+inline fn Copier.copy_small(edit self, bytes: [u8]) -> Piece {
   require bytes.size > 0
   proved require bytes.size <= @policy.copy_threshold
 
-  @copy_of(bytes, room_before, room_after)
+  @copy_of(bytes)
 }
 
 // Copies the first count bytes of some pieces to one list.
@@ -50,58 +46,50 @@ pub fn Copier.concatenated(edit self, pieces: PieceList, count: Size) -> List<u8
 }
 
 // Copies bytes to the front of a piece, which first moves to a new buffer if it has no room.
-pub fn Copier.prepend(edit self, edit piece: Piece, bytes: [u8]) {
+pub inline fn Copier.prepend(edit self, edit piece: Piece, bytes: [u8]) {
   proved require piece.size() + bytes.size <= @policy.copy_threshold
   tested claim piece.bytes() == bytes + old piece.bytes()
   tested claim if not pins_huge_storage(@policy, old piece) {
     not pins_huge_storage(@policy, piece)
   }
 
+  if not piece.has_room_before(bytes.size) { @make_room(edit piece, bytes.size, 0) }
+  piece.grow_front(bytes)
   @copied += bytes.size
-  if piece.grow_front(bytes) { return }
-
-  spare = @policy.spare_room(piece.size() + bytes.size)
-  piece = @copy_small(piece.bytes(), spare + bytes.size, spare)
-  if not piece.grow_front(bytes) { panic("the new buffer has room") }
 }
 
 // Copies bytes to the back of a piece, which first moves to a new buffer if it has no room.
-pub fn Copier.append(edit self, edit piece: Piece, bytes: [u8]) {
+pub inline fn Copier.append(edit self, edit piece: Piece, bytes: [u8]) {
   proved require piece.size() + bytes.size <= @policy.copy_threshold
   tested claim piece.bytes() == old piece.bytes() + bytes
   tested claim if not pins_huge_storage(@policy, old piece) {
     not pins_huge_storage(@policy, piece)
   }
 
+  if not piece.has_room_after(bytes.size) { @make_room(edit piece, 0, bytes.size) }
+  piece.grow_back(bytes)
   @copied += bytes.size
-  if piece.grow_back(bytes) { return }
-
-  spare = @policy.spare_room(piece.size() + bytes.size)
-  piece = @copy_small(piece.bytes(), spare, bytes.size + spare)
-  if not piece.grow_back(bytes) { panic("the new buffer has room") }
 }
 
-// Copies bytes into the room after the last piece. Returns false if there isn't enough.
-pub inline fn Copier.append_in_place(edit self, edit pieces: PieceList, bytes: [u8]) -> Bool {
-  require pieces.size > 0
-  proved require pieces.last_size() + bytes.size <= @policy.copy_threshold
+// Moves a piece to a buffer that has room for this many more bytes on each side, and some to spare.
+fn Copier.make_room(edit self, edit piece: Piece, before: Size, after: Size) {
+  proved require before + piece.size() + after <= @policy.copy_threshold
 
-  if not pieces.grow_back(bytes) { return false }
-  @copied += bytes.size
-  true
+  spare = @policy.spare_room(before + piece.size() + after)
+  @copied += piece.size()
+  piece = Piece.copy_with_room(piece.bytes(), before + spare, after + spare)
 }
 
 // Makes one piece out of two, by copying the smaller to the larger.
-pub fn Copier.merged(edit self, take first: Piece, take second: Piece) -> Piece {
+pub inline fn Copier.merge(edit self, edit first: Piece, edit second: Piece) {
   proved require first.size() + second.size() <= @policy.copy_threshold
-  tested claim result.bytes() == old first.bytes() + old second.bytes()
+  tested claim first.bytes() == old first.bytes() + old second.bytes()
 
   if first.size() >= second.size() {
     @append(edit first, second.bytes())
-    first
   } else {
     @prepend(edit second, first.bytes())
-    second
+    swap(edit first, edit second)
   }
 }
 
@@ -127,24 +115,20 @@ pub inline fn Copier.unpinned_part(edit self, piece: Piece, start: Size, end: Si
   piece.shared_part(start, end) else panic("it's in a chunk")
 }
 
-// Copies a sliver out of its chunk, and returns any other piece as it is.
-pub fn Copier.unpinned(edit self, take piece: Piece) -> Piece {
-  tested claim result.bytes() == old piece.bytes()
-  tested claim not pins_huge_storage(@policy, result)
+// Copies a sliver out of its chunk, and leaves any other piece as it is.
+pub inline fn Copier.unpin(edit self, edit piece: Piece) {
+  tested claim piece.bytes() == old piece.bytes()
+  tested claim not pins_huge_storage(@policy, piece)
   tested claim if old piece.size() > @policy.copy_threshold {
-    identical(result, old piece) and @copied == old @copied
+    identical(piece, old piece) and @copied == old @copied
   }
 
-  if @policy.is_sliver(piece.size(), piece.storage_size()) {
-    @copy_small(piece.bytes())
-  } else {
-    piece
-  }
+  if @policy.is_sliver(piece.size(), piece.storage_size()) { piece = @copy_small(piece.bytes()) }
 }
 
 // Readies a piece from outside the chain. A split would have to copy from a buffer, so only a
 // small piece may stay in one.
-pub fn Copier.admitted(self, take piece: Piece) -> Piece {
+pub inline fn Copier.admitted(self, take piece: Piece) -> Piece {
   tested claim result.bytes() == old piece.bytes()
   tested claim is_admissible(@policy, result)
 

@@ -8,10 +8,7 @@ pub fn Chain.append_copy(edit self, bytes: [u8]) uses Random {
 
   if bytes.is_empty() { return }
   if @merges_at_back(bytes.size) {
-    if @copier.append_in_place(edit @pieces, bytes) { return }
-    var last = @pieces.pop_back()
-    @copier.append(edit last, bytes)
-    @pieces.push_back(last)
+    @pieces.edit_last((edit last) => @copier.append(edit last, bytes))
   } else {
     piece = @copier.copy_of(bytes)
     @add_back(@copier.admitted(piece))

@@ -1,112 +1,140 @@
 // A run of bytes that are next to each other in memory.
 
+import ./buffer { Buffer }
 import ./chunk { Chunk, ChunkId }
 
-// A buffer belongs to one piece, which may grow into the room on either side of its bytes.
-type Storage = chunk(Chunk) | buffer(List<u8>)
+// The bytes are those of a chunk up to some end, or all that's been written to a buffer. A buffer
+// belongs to one piece, which may grow into the room on either side of its bytes.
+type Storage = chunk(Chunk, Size) | buffer(Buffer)
 
-fn Storage.bytes(self) -> [u8] {
+inline fn Storage.bytes(self) -> [u8] {
   match self {
-    :chunk(chunk) => chunk.bytes()
-    :buffer(buffer) => buffer
+    :chunk(chunk, end) => chunk.bytes()[..end]
+    :buffer(buffer) => buffer.bytes
   }
 }
 
+inline fn Storage.end(self) -> Size {
+  match self {
+    :chunk(_, end) => end
+    :buffer(buffer) => buffer.bytes.size
+  }
+}
+
+fn Storage.is_in_bounds(self) -> Bool { self is not :chunk(chunk, end) or end <= chunk.size() }
+
 // It's unique so that the compiler never copies a buffer behind a chain's back.
-pub unique type Piece { storage: Storage, start: Size, end: Size }
-  where start < end <= storage.bytes().size
+// Its bytes are the last `length` of those in its storage.
+pub unique type Piece { storage: Storage, length: Size }
+  where 0 < length <= storage.end() and storage.is_in_bounds()
 
 pub fn Piece.whole(chunk: Chunk) -> Piece {
   require chunk.size() > 0
 
-  Piece { storage: :chunk(chunk), start: 0, end: chunk.size() }
+  Piece { storage: :chunk(chunk, chunk.size()), length: chunk.size() }
 }
 
-pub fn Piece.in_buffer(take buffer: List<u8>) -> Piece {
-  require buffer.size > 0
+pub fn Piece.in_buffer(take bytes: List<u8>) -> Piece {
+  require bytes.size > 0
 
-  end = buffer.size
-  Piece { storage: :buffer(buffer), start: 0, end }
+  length = bytes.size
+  Piece { storage: :buffer(Buffer.full(bytes)), length }
 }
 
-// Copies bytes into a new buffer, with some room on each side.
-pub fn Piece.copy_of(bytes: [u8], room_before: Size, room_after: Size) -> Piece {
+// Copies bytes into a new buffer that they fill.
+pub inline fn Piece.copy_of(bytes: [u8]) -> Piece {
   require bytes.size > 0
   tested claim result.bytes() == bytes
 
-  end = room_before + bytes.size
-  var buffer = List<u8>()
-  buffer.reserve_exact(end + room_after)
-  buffer.grow_by(room_before, 0)
-  buffer.extend(bytes)
-  buffer.grow_by(room_after, 0)
-  Piece { storage: :buffer(buffer), start: room_before, end }
+  Piece { storage: :buffer(Buffer.copy_of(bytes)), length: bytes.size }
 }
 
-pub fn Piece.size(self) -> Size { @end - @start }
+// Copies bytes into a new buffer, with some room on each side.
+pub inline fn Piece.copy_with_room(bytes: [u8], room_before: Size, room_after: Size) -> Piece {
+  require bytes.size > 0
+  tested claim result.bytes() == bytes
 
-pub fn Piece.bytes(self) -> [u8] { @storage.bytes()[@start..@end] }
+  Piece { storage: :buffer(Buffer.with_room(room_before, bytes, room_after)), length: bytes.size }
+}
+
+pub inline fn Piece.size(self) -> Size { @length }
+
+pub inline fn Piece.bytes(self) -> [u8] { @storage.bytes()[@storage.end() - @length..] }
 
 // The size of the chunk or the buffer that this piece keeps alive.
-pub fn Piece.storage_size(self) -> Size { @storage.bytes().size }
+pub inline fn Piece.storage_size(self) -> Size {
+  match @storage {
+    :chunk(chunk, _) => chunk.size()
+    :buffer(buffer) => buffer.capacity
+  }
+}
 
 // Returns none for a piece that has its own buffer.
-pub fn Piece.chunk_id(self) -> ChunkId? {
-  :chunk(chunk) = @storage else return none
+pub inline fn Piece.chunk_id(self) -> ChunkId? {
+  :chunk(chunk, _) = @storage else return none
   chunk.id()
 }
 
-pub fn Piece.drop_front(edit self, count: Size) {
+pub inline fn Piece.drop_front(edit self, count: Size) {
   require count < @size()
 
-  @start += count
+  @length -= count
 }
 
 pub fn Piece.drop_back(edit self, count: Size) {
   require count < @size()
 
-  @end -= count
+  @length -= count
+  match edit @storage {
+    :chunk(_, end) => end -= count
+    :buffer(buffer) => buffer.truncate(buffer.bytes.size - count)
+  }
 }
 
-// Copies bytes into the room before the piece. Returns false if there isn't enough.
-pub fn Piece.grow_front(edit self, bytes: [u8]) -> Bool {
-  tested claim @bytes() == if result { bytes + old @bytes() } else { old @bytes() }
-
-  if edit @storage is :buffer(buffer) and bytes.size <= @start {
-    buffer[@start - bytes.size..@start].copy_from(bytes)
-    @start -= bytes.size
-    return true
-  }
-
-  false
+pub inline fn Piece.has_room_before(self, count: Size) -> Bool {
+  @storage is :buffer(buffer) and count <= buffer.bytes.size - @length
 }
 
-// Copies bytes into the room after the piece. Returns false if there isn't enough.
-pub fn Piece.grow_back(edit self, bytes: [u8]) -> Bool {
-  tested claim @bytes() == if result { old @bytes() + bytes } else { old @bytes() }
+pub inline fn Piece.has_room_after(self, count: Size) -> Bool {
+  @storage is :buffer(buffer) and count <= buffer.room()
+}
 
-  if edit @storage is :buffer(buffer) and bytes.size <= buffer.size - @end {
-    buffer[@end..@end + bytes.size].copy_from(bytes)
-    @end += bytes.size
-    return true
+// Copies bytes into the room before the piece.
+pub inline fn Piece.grow_front(edit self, bytes: [u8]) {
+  require @has_room_before(bytes.size)
+  tested claim @bytes() == bytes + old @bytes()
+
+  if edit @storage is :buffer(buffer) {
+    buffer.overwrite(buffer.bytes.size - @length - bytes.size, bytes)
+    @length += bytes.size
   }
+}
 
-  false
+// Copies bytes into the room after the piece.
+pub inline fn Piece.grow_back(edit self, bytes: [u8]) {
+  require @has_room_after(bytes.size)
+  tested claim @bytes() == old @bytes() + bytes
+
+  if edit @storage is :buffer(buffer) {
+    buffer.extend(bytes)
+    @length += bytes.size
+  }
 }
 
 // Returns another piece that refers to some of these bytes, or none if they're in a buffer.
-pub fn Piece.shared_part(self, start: Size, end: Size) -> Piece? {
+pub inline fn Piece.shared_part(self, start: Size, end: Size) -> Piece? {
   require start < end <= @size()
 
-  :chunk(chunk) = @storage else return none
-  Piece { storage: :chunk(chunk), start: @start + start, end: @start + end }
+  :chunk(chunk, own_end) = @storage else return none
+  Piece { storage: :chunk(chunk, own_end - @length + end), length: end - start }
 }
 
 // Turns a buffer into a chunk where it is, so that its parts can be shared.
 pub fn Piece.frozen(take self) -> Piece {
-  Piece { storage, start, end } = take self
+  Piece { storage, length } = take self
+  end = storage.end()
   match take storage {
-    :chunk(chunk) => Piece { storage: :chunk(chunk), start, end }
-    :buffer(buffer) => Piece { storage: :chunk(Chunk(buffer)), start, end }
+    :chunk(chunk, _) => Piece { storage: :chunk(chunk, end), length }
+    :buffer(buffer) => Piece { storage: :chunk(Chunk(buffer.into_padded()), end), length }
   }
 }

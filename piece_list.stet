@@ -68,7 +68,7 @@ pub fn PieceList.locate(self, at: Int) -> Place {
   Place { index: place.index + 1, offset: place.offset }
 }
 
-pub fn PieceList.push_back(edit self, take piece: Piece) {
+pub inline fn PieceList.push_back(edit self, take piece: Piece) {
   tested claim @contents() == old @contents() + old piece.bytes()
   tested claim @count() == old @count() + 1 and identical(@piece(@count() - 1), old piece)
   tested claim every index in 0..old @count() { identical(@piece(index), (old self).piece(index)) }
@@ -109,7 +109,7 @@ pub fn PieceList.pop_back(edit self) -> Piece {
   piece
 }
 
-pub fn PieceList.pop_front(edit self) -> Piece {
+pub inline fn PieceList.pop_front(edit self) -> Piece {
   require @size > 0
   tested claim result.bytes() + @contents() == old @contents()
   tested claim @count() == old @count() - 1 and identical(result, (old self).piece(0))
@@ -131,20 +131,17 @@ pub inline fn PieceList.edit_first(edit self, change: fn(edit Piece)) {
   @size = others + first.size()
 }
 
-// Copies bytes into the room after the last piece. Returns false if there isn't enough.
-pub inline fn PieceList.grow_back(edit self, bytes: [u8]) -> Bool {
+// Changes the last piece where it is.
+pub inline fn PieceList.edit_last(edit self, change: fn(edit Piece)) {
   require @size > 0
-  tested claim @contents() == if result { old @contents() + bytes } else { old @contents() }
 
-  has_grown = if edit @rest is some(rest) and rest.size > 0 {
-    rest.grow_back(bytes)
+  if edit @rest is some(rest) and rest.size > 0 {
+    first_size = @size - rest.size
+    rest.edit_last(change)
+    @size = first_size + rest.size
   } else {
-    edit first = @first else panic("a list with bytes has a piece")
-    first.grow_back(bytes)
+    @edit_first(change)
   }
-
-  if has_grown { @size += bytes.size }
-  has_grown
 }
 
 // All the bytes, as one flat array.

@@ -117,7 +117,7 @@ pub fn PieceQueue.locate(self, at: Int) -> Place {
   Place { index: low, offset: position - @entries[low].position }
 }
 
-pub fn PieceQueue.push_back(edit self, take piece: Piece) {
+pub inline fn PieceQueue.push_back(edit self, take piece: Piece) {
   tested claim @contents() == old @contents() + old piece.bytes()
   tested claim @count() == old @count() + 1 and identical(@piece(@count() - 1), old piece)
   tested claim every index in 0..old @count() { identical(@piece(index), (old self).piece(index)) }
@@ -151,7 +151,7 @@ pub fn PieceQueue.pop_back(edit self) -> Piece {
   piece
 }
 
-pub fn PieceQueue.pop_front(edit self) -> Piece {
+pub inline fn PieceQueue.pop_front(edit self) -> Piece {
   require @size > 0
   tested claim result.bytes() + @contents() == old @contents()
   tested claim @count() == old @count() - 1 and identical(result, (old self).piece(0))
@@ -164,15 +164,16 @@ pub fn PieceQueue.pop_front(edit self) -> Piece {
   piece
 }
 
-// Copies bytes into the room after the last piece. Returns false if there isn't enough.
-pub inline fn PieceQueue.grow_back(edit self, bytes: [u8]) -> Bool {
+// Changes the last piece where it is.
+pub inline fn PieceQueue.edit_last(edit self, change: fn(edit Piece)) {
   require @size > 0
-  tested claim @contents() == if result { old @contents() + bytes } else { old @contents() }
 
   edit last = @entries.last() else panic("a queue with bytes has a piece")
-  if not last.piece.grow_back(bytes) { return false }
-  @size += bytes.size
-  true
+  others = @size - last.piece.size()
+  if edit @ledger is some(kept) { kept.remove(last.piece) }
+  change(edit last.piece)
+  if edit @ledger is some(kept) { kept.add(last.piece) }
+  @size = others + last.piece.size()
 }
 
 // All the bytes, as one flat array.

@@ -19,7 +19,9 @@ internal fn Policy.should_merge(self, first: Size, second: Size) -> Bool {
 
 // A sliver is a small piece of a huge chunk. The product may not fit in an Int.
 internal fn Policy.is_sliver(self, size: Size, storage_size: Size) -> Bool {
-  @is_small(size) and storage_size >= i128(@huge_ratio) * @copy_threshold
+  @is_small(size)
+    and @huge_ratio.checked_mul(@copy_threshold) is some(huge)
+    and storage_size >= huge
 }
 
 // The room to leave on each side of a merged piece. It grows with the piece, so that a run of tiny
