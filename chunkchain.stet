@@ -78,18 +78,9 @@ pub fn Chain.prepend(edit self, added: Chunk) {
 pub inline fn Chain.append_chain(edit self, take other: Chain) uses Random {
   tested claim @contents() == old @contents() + old other.contents()
 
-  @copier.absorb(other.copier)
-  if other.pieces.count() == 1 { return @add_back(@copier.admitted(other.pieces.pop_front())) }
-  @append_pieces(other)
-}
-
-fn Chain.append_pieces(edit self, take other: Chain) {
-  while not other.is_empty() {
-    invariant @contents() + other.contents() == old @contents() + old other.contents()
-    decreases other.size()
-
-    @add_back(@copier.admitted(other.pieces.pop_front()))
-  }
+  Chain { pieces, copier: other_copier } = take other
+  @copier.absorb(other_copier)
+  pieces.drain(piece => @add_back(@copier.admitted(piece)))
 }
 
 // Moves another chain's bytes to the front of this one.

@@ -1,16 +1,20 @@
-// A chain's pieces, in order. Most messages are one piece, and most work is at the front, so the
-// first piece is held inline. A queue for the others is only allocated once there's a second.
+// A chain's pieces, in order. Most messages have one or two, and most work is at the ends, so the
+// first and the last are held inline. A queue for the others is only allocated once there's a
+// third.
 
 import ./piece { Piece }
 import ./piece_queue { PieceQueue, Place }
 
+// A piece that's alone is the first, and not the last.
 pub type PieceList {
   first: Piece? = none,
-  rest: Box<PieceQueue>? = none,
+  middle: Box<PieceQueue>? = none,
+  last: Piece? = none,
   pub readonly size: Size = 0,
 }
   tested claim @size == @contents().size
-  tested claim @first is not none or @rest_count() == 0
+  tested claim if @first is none { @last is none }
+  tested claim if @last is none { count_of(@middle) == 0 }
 
 pub fn PieceList.new() -> PieceList {
   tested claim result.contents() == []
@@ -18,18 +22,18 @@ pub fn PieceList.new() -> PieceList {
   PieceList {}
 }
 
-pub fn PieceList.count(self) -> Size {
-  if @first is none { 0 } else { 1 + @rest_count() }
+pub inline fn PieceList.count(self) -> Size {
+  if @last is none { Int(@first is not none) } else { 2 + count_of(@middle) }
 }
 
-fn PieceList.rest_count(self) -> Size { @rest?.count() else 0 }
+inline fn count_of(middle: Box<PieceQueue>?) -> Size { middle?.count() else 0 }
 
-pub fn PieceList.piece(self, index: Int) -> read Piece {
+pub inline fn PieceList.piece(self, index: Int) -> read Piece {
   require 0 <= index < @count()
 
   if index == 0 { return @first else panic("a list with pieces has a first") }
-  rest = @rest else panic("a list with a second piece has a queue")
-  rest.piece(index - 1)
+  if @middle is some(middle) and index <= middle.count() { return middle.piece(index - 1) }
+  @last else panic("a list with two pieces has a last")
 }
 
 // The first piece's bytes, which are empty only if the list is.
@@ -42,17 +46,21 @@ pub inline fn PieceList.front(self) -> [u8] {
 pub inline fn PieceList.first_size(self) -> Size { @first?.size() else 0 }
 
 // The size of the last piece, or 0 if there's none.
-pub inline fn PieceList.last_size(self) -> Size {
-  if @rest is some(rest) and rest.count() > 0 { return rest.piece(rest.count() - 1).size() }
-  @first_size()
-}
+pub inline fn PieceList.last_size(self) -> Size { @last?.size() else @first_size() }
 
 // The total size of the storage that the pieces keep alive, with each chunk counted once.
 pub fn PieceList.storage_size(self) -> Size {
   first = @first else return 0
-  rest = @rest else return first.storage_size()
-  if first.chunk_id() is some(id) and rest.has_chunk(id) { return rest.storage_size() }
-  first.storage_size() + rest.storage_size()
+  last = @last else return first.storage_size()
+  var total = @middle?.storage_size() else 0
+  if not is_counted_in(@middle, first) { total += first.storage_size() }
+  shares_first_chunk = last.chunk_id() is some(id) and first.chunk_id() == id
+  if not shares_first_chunk and not is_counted_in(@middle, last) { total += last.storage_size() }
+  total
+}
+
+fn is_counted_in(middle: Box<PieceQueue>?, piece: Piece) -> Bool {
+  middle is some(queue) and piece.chunk_id() is some(id) and queue.has_chunk(id)
 }
 
 // Finds the byte that's `at` bytes from the front, in at most logarithmic time.
@@ -63,8 +71,13 @@ pub fn PieceList.locate(self, at: Int) -> Place {
 
   if at < @first_size() { return Place { index: 0, offset: at } }
 
-  rest = @rest else panic("bytes past the first piece are in the queue")
-  place = rest.locate(at - @first_size())
+  last_start = @size - @last_size()
+  if at >= last_start {
+    return Place { index: @count() - 1, offset: at - last_start }
+  }
+
+  middle = @middle else panic("the bytes between the ends are in the queue")
+  place = middle.locate(at - @first_size())
   Place { index: place.index + 1, offset: place.offset }
 }
 
@@ -74,22 +87,26 @@ pub inline fn PieceList.push_back(edit self, take piece: Piece) {
   tested claim every index in 0..old @count() { identical(@piece(index), (old self).piece(index)) }
 
   @size += piece.size()
-  if @first is none { @first = piece } else { queue_in(edit @rest).push_back(piece) }
+  if @first is none {
+    @first = piece
+  } else if replace(edit @last, piece) is some(previous) {
+    queue_in(edit @middle).push_back(previous)
+  }
 }
 
-pub fn PieceList.push_front(edit self, take piece: Piece) {
+pub inline fn PieceList.push_front(edit self, take piece: Piece) {
   tested claim @contents() == old piece.bytes() + old @contents()
   tested claim @count() == old @count() + 1 and identical(@piece(0), old piece)
   tested claim every index in 1..@count() { identical(@piece(index), (old self).piece(index - 1)) }
 
   @size += piece.size()
-  if @first.take() is some(second) { queue_in(edit @rest).push_front(second) }
-  @first = piece
+  next = replace(edit @first, piece) else return
+  if @last is none { @last = next } else { queue_in(edit @middle).push_front(next) }
 }
 
-fn queue_in(edit rest: Box<PieceQueue>?) -> edit PieceQueue {
-  if rest is none { rest = Box.of(PieceQueue()) }
-  edit queue = rest else panic("it's just been made")
+inline fn queue_in(edit middle: Box<PieceQueue>?) -> edit PieceQueue {
+  if middle is none { middle = Box.of(PieceQueue()) }
+  edit queue = middle else panic("it's just been made")
   queue.value
 }
 
@@ -99,12 +116,8 @@ pub fn PieceList.pop_back(edit self) -> Piece {
   tested claim @count() == old @count() - 1 and identical(result, (old self).piece(@count()))
   tested claim every index in 0..@count() { identical(@piece(index), (old self).piece(index)) }
 
-  piece = if edit @rest is some(rest) and rest.size > 0 {
-    rest.pop_back()
-  } else {
-    @first.take() else panic("a list with bytes has a piece")
-  }
-
+  piece = @last.take() else @first.take() else panic("a list with bytes has a piece")
+  if edit @middle is some(middle) and middle.size > 0 { @last = middle.pop_back() }
   @size -= piece.size()
   piece
 }
@@ -115,10 +128,27 @@ pub inline fn PieceList.pop_front(edit self) -> Piece {
   tested claim @count() == old @count() - 1 and identical(result, (old self).piece(0))
   tested claim every index in 0..@count() { identical(@piece(index), (old self).piece(index + 1)) }
 
-  piece = @first.take() else panic("a list with bytes has a piece")
-  if edit @rest is some(rest) and rest.size > 0 { @first = rest.pop_front() }
+  next: Piece? = if edit @middle is some(middle) and middle.size > 0 {
+    middle.pop_front()
+  } else {
+    @last.take()
+  }
+
+  piece = replace(edit @first, next) else panic("a list with bytes has a piece")
   @size -= piece.size()
   piece
+}
+
+// Gives up the pieces, from first to last.
+pub inline fn PieceList.drain(take self, receive: fn(take Piece)) {
+  PieceList { first, middle, last, .. } = take self
+  if take first is some(piece) { receive(piece) }
+  if take middle is some(queue) {
+    var remaining = queue
+    while remaining.size > 0 { receive(remaining.pop_front()) }
+  }
+
+  if take last is some(piece) { receive(piece) }
 }
 
 // Changes the first piece where it is.
@@ -135,27 +165,30 @@ pub inline fn PieceList.edit_first(edit self, change: fn(edit Piece)) {
 pub inline fn PieceList.edit_last(edit self, change: fn(edit Piece)) {
   require @size > 0
 
-  if edit @rest is some(rest) and rest.size > 0 {
-    first_size = @size - rest.size
-    rest.edit_last(change)
-    @size = first_size + rest.size
-  } else {
-    @edit_first(change)
-  }
+  edit end = if @last is none { @first } else { @last }
+  edit last = end else panic("a list with bytes has a piece")
+  others = @size - last.size()
+  change(edit last)
+  @size = others + last.size()
 }
 
 // All the bytes, as one flat array.
 pub spec fn PieceList.contents(self) -> [u8] {
-  first = @first else return []
-  rest = @rest else return first.bytes()
-  first.bytes() + rest.contents()
+  bytes_of(@first) + bytes_in(@middle) + bytes_of(@last)
+}
+
+spec fn bytes_of(end: Piece?) -> [u8] {
+  if end is some(piece) { piece.bytes() } else { [] }
+}
+
+spec fn bytes_in(middle: Box<PieceQueue>?) -> [u8] {
+  if middle is some(queue) { queue.contents() } else { [] }
 }
 
 pub spec fn PieceList.bytes_before(self, index: Int) -> [u8] {
   if index <= 0 { return [] }
-  first = @first else return []
-  rest = @rest else return first.bytes()
-  first.bytes() + rest.bytes_before(index - 1)
+  if index >= @count() { return @contents() }
+  bytes_of(@first) + if @middle is some(middle) { middle.bytes_before(index - 1) } else { [] }
 }
 
 // A piece's bytes are where bytes_before says.
@@ -167,5 +200,7 @@ pub proof fn piece_is_in_place(list: PieceList, index: Int) {
   claim list.piece(index).bytes()
     == list.contents()[list.bytes_before(index).size..list.bytes_before(index + 1).size]
 
-  if index > 0 and list.rest is some(rest) { piece_queue.piece_is_in_place(rest.value, index - 1) }
+  if list.middle is some(middle) and 0 < index <= middle.count() {
+    piece_queue.piece_is_in_place(middle.value, index - 1)
+  }
 }

@@ -1,5 +1,5 @@
-// The pieces that follow a chain's first. This module keeps track of where each one is, and never
-// copies their bytes.
+// The pieces between a chain's first and its last. This module keeps track of where each one is,
+// and never copies their bytes.
 
 import ./chunk { ChunkId }
 import ./ledger { Ledger }
@@ -162,18 +162,6 @@ pub inline fn PieceQueue.pop_front(edit self) -> Piece {
   @front_position += piece.size()
   @size -= piece.size()
   piece
-}
-
-// Changes the last piece where it is.
-pub inline fn PieceQueue.edit_last(edit self, change: fn(edit Piece)) {
-  require @size > 0
-
-  edit last = @entries.last() else panic("a queue with bytes has a piece")
-  others = @size - last.piece.size()
-  if edit @ledger is some(kept) { kept.remove(last.piece) }
-  change(edit last.piece)
-  if edit @ledger is some(kept) { kept.add(last.piece) }
-  @size = others + last.piece.size()
 }
 
 // All the bytes, as one flat array.
