@@ -19,18 +19,21 @@ pub inline fn Buffer.copy_of(source: [u8]) -> Buffer {
   Buffer { bytes, capacity: source.size }
 }
 
-const zeros = [u8(0); 48]
+// Three blocks cover the most room that the default policy leaves, and a header of 16 bytes.
+const block_size = 48
 
 // Makes a buffer that has `before` zeros, then a copy of source, and then room for `after` more.
-pub inline fn Buffer.with_room(before: Size, source: [u8], after: Size) -> Buffer {
-  capacity = before + source.size + after
+pub inline fn Buffer.with_room(before: Int, source: [u8], after: Int) -> Buffer {
+  require before >= 0, after >= 0
+
+  capacity: Size = before + source.size + after
   var bytes = List<u8>()
   bytes.reserve_exact(capacity)
-  if capacity >= zeros.size and before <= 3 * zeros.size {
-    bytes.extend(zeros)
+  if capacity >= block_size and before <= 3 * block_size {
+    bytes.grow_by(block_size, 0)
     for block in 1..3 {
-      bytes.truncate(min(block * zeros.size, capacity - zeros.size))
-      bytes.extend(zeros)
+      bytes.truncate(min(block * block_size, capacity - block_size))
+      bytes.grow_by(block_size, 0)
     }
 
     bytes.truncate(before)
@@ -51,7 +54,7 @@ pub inline fn Buffer.extend(edit self, source: [u8]) {
 }
 
 pub inline fn Buffer.overwrite(edit self, at: Size, source: [u8]) {
-  require source.size <= @bytes.size - at
+  require at + source.size <= @bytes.size
 
   edit target = @bytes[at..at + source.size]
   if not 4 <= source.size <= 16 { return target.copy_from(source) }

@@ -113,6 +113,7 @@ pub fn Chain.slices(self, max_count: Size, max_bytes: Size? = none) -> List<[u8]
   tested claim result.size == max_count or result.flat_map(bytes => bytes).size == limit
 
   var listed = List<[u8]>(), room = max_bytes else @size()
+  listed.reserve(min(min(max_count, @pieces.count()), room))
   for index in 0..min(max_count, @pieces.count()) {
     invariant listed.flat_map(bytes => bytes)
       == @contents()[..min(limit, @pieces.bytes_before(index).size)]
@@ -150,8 +151,10 @@ fn Chain.drop_front(edit self, count: Size) {
     invariant 0 <= left <= count and @contents() == (old @contents())[count - left..]
     decreases left
 
-    if left < @pieces.first_size() { return @trim_first(left) }
-    left -= @pieces.pop_front().size()
+    size = @pieces.first_size()
+    if left < size { return @trim_first(left) }
+    _ = @pieces.pop_front()
+    left -= size
   }
 }
 

@@ -18,8 +18,7 @@ pub inline fn Copier.copy_of(edit self, bytes: [u8]) -> Piece {
   Piece.copy_of(bytes)
 }
 
-// Every copy that the user didn't ask for is made here or by make_room, or goes into a piece's
-// room.
+// Every copy that the user didn't ask for is made here, or by prepend, append or unpin.
 inline fn Copier.copy_small(edit self, bytes: [u8]) -> Piece {
   require bytes.size > 0
   proved require bytes.size <= @policy.copy_threshold
@@ -53,9 +52,12 @@ pub inline fn Copier.prepend(edit self, edit piece: Piece, bytes: [u8]) {
     not pins_huge_storage(@policy, piece)
   }
 
-  if not piece.has_room_before(bytes.size) { @make_room(edit piece, bytes.size, 0) }
-  piece.grow_front(bytes)
-  @copied += bytes.size
+  if piece.grow_front(bytes) {
+    @copied += bytes.size
+  } else {
+    piece.move_and_grow_front(bytes, @policy.spare_room(piece.size(), bytes.size))
+    @copied += piece.size()
+  }
 }
 
 // Copies bytes to the back of a piece, which first moves to a new buffer if it has no room.
@@ -66,18 +68,12 @@ pub inline fn Copier.append(edit self, edit piece: Piece, bytes: [u8]) {
     not pins_huge_storage(@policy, piece)
   }
 
-  if not piece.has_room_after(bytes.size) { @make_room(edit piece, 0, bytes.size) }
-  piece.grow_back(bytes)
-  @copied += bytes.size
-}
-
-// Moves a piece to a buffer that has room for this many more bytes on each side, and some to spare.
-fn Copier.make_room(edit self, edit piece: Piece, before: Size, after: Size) {
-  proved require before + piece.size() + after <= @policy.copy_threshold
-
-  spare = @policy.spare_room(before + piece.size() + after)
-  @copied += piece.size()
-  piece = Piece.copy_with_room(piece.bytes(), before + spare, after + spare)
+  if piece.grow_back(bytes) {
+    @copied += bytes.size
+  } else {
+    piece.move_and_grow_back(bytes, @policy.spare_room(piece.size(), bytes.size))
+    @copied += piece.size()
+  }
 }
 
 // Makes one piece out of two, by copying the smaller to the larger.
@@ -123,7 +119,10 @@ pub inline fn Copier.unpin(edit self, edit piece: Piece) {
     identical(piece, old piece) and @copied == old @copied
   }
 
-  if @policy.is_sliver(piece.size(), piece.storage_size()) { piece = @copy_small(piece.bytes()) }
+  if @policy.is_sliver(piece.size(), piece.storage_size()) {
+    @copied += piece.size()
+    piece.move_out()
+  }
 }
 
 // Readies a piece from outside the chain. A split would have to copy from a buffer, so only a

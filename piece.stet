@@ -1,5 +1,6 @@
 // A run of bytes that are next to each other in memory.
 
+import hint
 import ./buffer { Buffer }
 import ./chunk { Chunk, ChunkId }
 
@@ -49,14 +50,6 @@ pub inline fn Piece.copy_of(bytes: [u8]) -> Piece {
   Piece { storage: :buffer(Buffer.copy_of(bytes)), length: bytes.size }
 }
 
-// Copies bytes into a new buffer, with some room on each side.
-pub inline fn Piece.copy_with_room(bytes: [u8], room_before: Size, room_after: Size) -> Piece {
-  require bytes.size > 0
-  tested claim result.bytes() == bytes
-
-  Piece { storage: :buffer(Buffer.with_room(room_before, bytes, room_after)), length: bytes.size }
-}
-
 pub inline fn Piece.size(self) -> Size { @length }
 
 pub inline fn Piece.bytes(self) -> [u8] { @storage.bytes()[@storage.end() - @length..] }
@@ -91,34 +84,56 @@ pub fn Piece.drop_back(edit self, count: Size) {
   }
 }
 
-pub inline fn Piece.has_room_before(self, count: Size) -> Bool {
-  @storage is :buffer(buffer) and count <= buffer.bytes.size - @length
+// Copies bytes into the room before the piece. Returns false if there isn't enough.
+pub inline fn Piece.grow_front(edit self, bytes: [u8]) -> Bool {
+  tested claim @bytes() == if result { bytes + old @bytes() } else { old @bytes() }
+
+  length = @length + bytes.size
+  if edit @storage is :buffer(buffer) and length <= buffer.bytes.size {
+    buffer.overwrite(buffer.bytes.size - length, bytes)
+    @length = length
+    return true
+  }
+
+  false
 }
 
-pub inline fn Piece.has_room_after(self, count: Size) -> Bool {
-  @storage is :buffer(buffer) and count <= buffer.room()
+// Copies bytes into the room after the piece. Returns false if there isn't enough.
+pub inline fn Piece.grow_back(edit self, bytes: [u8]) -> Bool {
+  tested claim @bytes() == if result { old @bytes() + bytes } else { old @bytes() }
+
+  length = @length + bytes.size
+  if edit @storage is :buffer(buffer) and bytes.size <= buffer.room() {
+    buffer.extend(bytes)
+    @length = length
+    return true
+  }
+
+  false
 }
 
-// Copies bytes into the room before the piece.
-pub inline fn Piece.grow_front(edit self, bytes: [u8]) {
-  require @has_room_before(bytes.size)
+// Copies bytes and then the piece's own to a new buffer, which has spare room on each side.
+pub fn Piece.move_and_grow_front(edit self, bytes: [u8], spare: Size) {
   tested claim @bytes() == bytes + old @bytes()
 
-  if edit @storage is :buffer(buffer) {
-    buffer.overwrite(buffer.bytes.size - @length - bytes.size, bytes)
-    @length += bytes.size
-  }
+  var buffer = Buffer.with_room(spare + bytes.size, @bytes(), spare)
+  buffer.overwrite(spare, bytes)
+  self = Piece { storage: :buffer(buffer), length: bytes.size + @length }
 }
 
-// Copies bytes into the room after the piece.
-pub inline fn Piece.grow_back(edit self, bytes: [u8]) {
-  require @has_room_after(bytes.size)
+// Copies the piece's own bytes and then these to a new buffer, which has spare room on each side.
+pub fn Piece.move_and_grow_back(edit self, bytes: [u8], spare: Size) {
   tested claim @bytes() == old @bytes() + bytes
 
-  if edit @storage is :buffer(buffer) {
-    buffer.extend(bytes)
-    @length += bytes.size
-  }
+  var buffer = Buffer.with_room(spare, @bytes(), bytes.size + spare)
+  buffer.extend(bytes)
+  self = Piece { storage: :buffer(buffer), length: @length + bytes.size }
+}
+
+// Copies the piece's bytes to a new buffer that they fill.
+pub fn Piece.move_out(edit self) {
+  hint.no_inline()
+  self = Piece.copy_of(@bytes())
 }
 
 // Returns another piece that refers to some of these bytes, or none if they're in a buffer.

@@ -26,4 +26,6 @@ internal fn Policy.is_sliver(self, size: Size, storage_size: Size) -> Bool {
 
 // The room to leave on each side of a merged piece. It grows with the piece, so that a run of tiny
 // additions moves the piece only a few times. A buffer is at most twice the threshold.
-internal fn Policy.spare_room(self, size: Size) -> Size { min(size + 16, @copy_threshold / 2) }
+internal fn Policy.spare_room(self, first: Size, second: Size) -> Size {
+  min(first + second + 16, @copy_threshold / 2)
+}

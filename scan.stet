@@ -12,6 +12,7 @@ pub const window = 128
 pub simd fn first_candidate(bytes: [u8], needle: [u8]) -> Size {
   require needle.size > 0, bytes.size >= window + needle.size - 1
 
+  bytes.prefetch(4 * window)  // The next few searches will want these.
   (first, last) = (needle[0], needle[needle.size - 1])
   starts = bytes[..window]
   ends = bytes[needle.size - 1..][..window]
