@@ -26,20 +26,20 @@ OutOfRange is Shown {
 // A sequence of bytes, held as pieces of chunks. It's unique so that it's never copied unnoticed.
 // To get a second chain with the same bytes, use `slice`.
 pub unique type Chain { pieces: PieceList, copier: Copier }
-  tested claim follows_policy(@pieces, @copier.policy)
+  claim follows_policy(@pieces, @copier.policy)
 
 // The chain's bytes as one flat array, in terms of which its claims are written.
 pub spec fn Chain.contents(self) -> [u8] { @pieces.contents() }
 
 pub fn Chain.new(copying: Policy = Policy {}) -> Chain {
-  tested claim result.contents() == []
+  claim result.contents() == []
 
   Chain { pieces: PieceList(), copier: Copier(copying) }
 }
 
 // The number of live bytes, which are those that can be read.
 pub fn Chain.size(self) -> Size {
-  tested claim result == @contents().size
+  claim result == @contents().size
 
   @pieces.size
 }
@@ -60,32 +60,47 @@ pub fn Chain.piece_count(self) -> Size { @pieces.count() }
 
 // Adds a chunk at the back, by reference.
 pub fn Chain.append(edit self, added: Chunk) {
-  tested claim @contents() == old @contents() + added.bytes()
-  tested claim if added.size() > @copier.policy.copy_threshold { @copied() == old @copied() }
+  claim @contents() == old @contents() + added.bytes()
+  claim if added.size() > @copier.policy.copy_threshold { @copied() == old @copied() }
 
   if added.size() > 0 { @add_back(Piece.whole(added)) }
 }
 
 // Adds a chunk at the front, by reference.
 pub fn Chain.prepend(edit self, added: Chunk) {
-  tested claim @contents() == added.bytes() + old @contents()
-  tested claim if added.size() > @copier.policy.copy_threshold { @copied() == old @copied() }
+  claim @contents() == added.bytes() + old @contents()
+  claim if added.size() > @copier.policy.copy_threshold { @copied() == old @copied() }
 
   if added.size() > 0 { @add_front(Piece.whole(added)) }
 }
 
 // Moves another chain's bytes to the back of this one.
 pub inline fn Chain.append_chain(edit self, take other: Chain) uses Random {
-  tested claim @contents() == old @contents() + old other.contents()
+  claim @contents() == old @contents() + old other.contents()
 
   Chain { pieces, copier: other_copier } = take other
   @copier.absorb(other_copier)
-  pieces.drain(piece => @add_back(@copier.admitted(piece)))
+  if pieces.count() > 2 { return @append_pieces(pieces) }
+
+  (first, last) = pieces.into_ends()
+  if take first is some(piece) { @add_back(@copier.admitted(piece)) }
+  if take last is some(piece) { @add_back(@copier.admitted(piece)) }
+}
+
+fn Chain.append_pieces(edit self, take added: PieceList) {
+  claim @contents() == old @contents() + old added.contents()
+
+  while added.size > 0 {
+    invariant @contents() + added.contents() == old @contents() + old added.contents()
+    decreases added.size
+
+    @add_back(@copier.admitted(added.pop_front()))
+  }
 }
 
 // Moves another chain's bytes to the front of this one.
 pub fn Chain.prepend_chain(edit self, take other: Chain) uses Random {
-  tested claim @contents() == old other.contents() + old @contents()
+  claim @contents() == old other.contents() + old @contents()
 
   @copier.absorb(other.copier)
   while not other.is_empty() {
@@ -98,7 +113,7 @@ pub fn Chain.prepend_chain(edit self, take other: Chain) uses Random {
 
 // The bytes up to the first seam. It's empty only if the chain is.
 pub fn Chain.front(self) -> [u8] {
-  tested claim result.is_prefix_of(@contents()) and result.is_empty() == @is_empty()
+  claim result.is_prefix_of(@contents()) and result.is_empty() == @is_empty()
 
   @pieces.front()
 }
@@ -106,11 +121,11 @@ pub fn Chain.front(self) -> [u8] {
 // Lists the front of the chain for a gathering write, as at most max_count slices that hold at most
 // max_bytes between them. None of the slices is empty.
 pub fn Chain.slices(self, max_count: Size, max_bytes: Size? = none) -> List<[u8]> {
-  tested claim result.size <= max_count and every bytes in result { bytes.size > 0 }
-  tested claim result.flat_map(bytes => bytes).is_prefix_of(@contents())
+  claim result.size <= max_count and every bytes in result { bytes.size > 0 }
+  claim result.flat_map(bytes => bytes).is_prefix_of(@contents())
   spec limit = min(max_bytes else @size(), @size())
-  tested claim result.flat_map(bytes => bytes).size <= limit
-  tested claim result.size == max_count or result.flat_map(bytes => bytes).size == limit
+  claim result.flat_map(bytes => bytes).size <= limit
+  claim result.size == max_count or result.flat_map(bytes => bytes).size == limit
 
   var listed = List<[u8]>(), room = max_bytes else @size()
   listed.reserve(min(min(max_count, @pieces.count()), room))
@@ -131,12 +146,8 @@ pub fn Chain.slices(self, max_count: Size, max_bytes: Size? = none) -> List<[u8]
 
 // Drops the first count bytes, such as those that a write has accepted.
 pub fn Chain.advance(edit self, count: Int) fails OutOfRange {
-  tested claim succeeds == (0 <= count <= old @size())
-  tested claim if succeeds {
-    @contents() == (old @contents())[count..]
-  } else {
-    identical(self, old self)
-  }
+  claim succeeds == (0 <= count <= old @size())
+  claim if succeeds { @contents() == (old @contents())[count..] } else { identical(self, old self) }
 
   if not 0 <= count <= @size() { fail OutOfRange { count, size: @size() } }
   @drop_front(count)
@@ -144,7 +155,7 @@ pub fn Chain.advance(edit self, count: Int) fails OutOfRange {
 
 fn Chain.drop_front(edit self, count: Size) {
   require count <= @size()
-  tested claim @contents() == (old @contents())[count..]
+  claim @contents() == (old @contents())[count..]
 
   var left = count
   while left > 0 {
@@ -176,8 +187,8 @@ fn Chain.trim_first_to_small(edit self, count: Size) {
 
 // Drops the last count bytes.
 pub fn Chain.drop_back(edit self, count: Int) fails OutOfRange {
-  tested claim succeeds == (0 <= count <= old @size())
-  tested claim if succeeds {
+  claim succeeds == (0 <= count <= old @size())
+  claim if succeeds {
     @contents() == (old @contents())[..old @size() - count]
   } else {
     identical(self, old self)
@@ -203,8 +214,8 @@ pub fn Chain.drop_back(edit self, count: Int) fails OutOfRange {
 
 // Removes the first count bytes and returns them, or returns none if there aren't that many.
 pub inline fn Chain.split_front(edit self, count: Int) -> Chain? {
-  tested claim (result is not none) == (0 <= count <= old @size())
-  tested claim if result is some(front) {
+  claim (result is not none) == (0 <= count <= old @size())
+  claim if result is some(front) {
     front.size() == count and front.contents() + @contents() == old @contents()
   } else {
     identical(self, old self)
@@ -223,6 +234,7 @@ pub inline fn Chain.split_front(edit self, count: Int) -> Chain? {
 
 fn Chain.split_off_pieces(edit self, count: Size) -> Chain {
   require count <= @size()
+  claim result.size() == count and result.contents() + @contents() == old @contents()
 
   var front = Chain(@copier.policy)
   while front.size() < count {
@@ -243,8 +255,8 @@ fn Chain.split_off_pieces(edit self, count: Size) -> Chain {
 
 // Removes the last count bytes and returns them, or returns none if there aren't that many.
 pub fn Chain.split_back(edit self, count: Int) -> Chain? {
-  tested claim (result is not none) == (0 <= count <= old @size())
-  tested claim if result is some(back) {
+  claim (result is not none) == (0 <= count <= old @size())
+  claim if result is some(back) {
     back.size() == count and @contents() + back.contents() == old @contents()
   } else {
     identical(self, old self)
@@ -274,8 +286,8 @@ pub fn Chain.split_back(edit self, count: Int) -> Chain? {
 
 // Returns a chain that shares the bytes in start..end, or none if they aren't all there.
 pub fn Chain.slice(self, start: Int, end: Int) -> Chain? {
-  tested claim (result is not none) == (0 <= start <= end <= @size())
-  tested claim if result is some(part) { part.contents() == @contents()[start..end] }
+  claim (result is not none) == (0 <= start <= end <= @size())
+  claim if result is some(part) { part.contents() == @contents()[start..end] }
 
   if not 0 <= start <= end <= @size() { return none }
 
@@ -303,8 +315,8 @@ pub fn Chain.slice(self, start: Int, end: Int) -> Chain? {
 // for the whole chain. One merge is enough, since it only makes the piece at the end larger.
 fn Chain.add_back(edit self, take piece: Piece) {
   proved require copier.is_admissible(@copier.policy, piece)
-  tested claim @contents() == old @contents() + old piece.bytes()
-  tested claim @copier.policy == old @copier.policy
+  claim @contents() == old @contents() + old piece.bytes()
+  claim @copier.policy == old @copier.policy
 
   if @merges_at_back(piece.size()) {
     @pieces.edit_last((edit last) => {
@@ -319,8 +331,8 @@ fn Chain.add_back(edit self, take piece: Piece) {
 
 fn Chain.add_front(edit self, take piece: Piece) {
   proved require copier.is_admissible(@copier.policy, piece)
-  tested claim @contents() == old piece.bytes() + old @contents()
-  tested claim @copier.policy == old @copier.policy
+  claim @contents() == old piece.bytes() + old @contents()
+  claim @copier.policy == old @copier.policy
 
   if @merges_at_front(piece.size()) {
     var next = @pieces.pop_front()

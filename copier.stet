@@ -29,7 +29,7 @@ inline fn Copier.copy_small(edit self, bytes: [u8]) -> Piece {
 // Copies the first count bytes of some pieces to one list.
 pub fn Copier.concatenated(edit self, pieces: PieceList, count: Size) -> List<u8> {
   require count <= pieces.size
-  tested claim result == pieces.contents()[..count]
+  claim result == pieces.contents()[..count]
 
   var bytes = List<u8>()
   bytes.reserve_exact(count)
@@ -47,10 +47,8 @@ pub fn Copier.concatenated(edit self, pieces: PieceList, count: Size) -> List<u8
 // Copies bytes to the front of a piece, which first moves to a new buffer if it has no room.
 pub inline fn Copier.prepend(edit self, edit piece: Piece, bytes: [u8]) {
   proved require piece.size() + bytes.size <= @policy.copy_threshold
-  tested claim piece.bytes() == bytes + old piece.bytes()
-  tested claim if not pins_huge_storage(@policy, old piece) {
-    not pins_huge_storage(@policy, piece)
-  }
+  claim piece.bytes() == bytes + old piece.bytes()
+  claim if not pins_huge_storage(@policy, old piece) { not pins_huge_storage(@policy, piece) }
 
   if piece.grow_front(bytes) {
     @copied += bytes.size
@@ -63,10 +61,8 @@ pub inline fn Copier.prepend(edit self, edit piece: Piece, bytes: [u8]) {
 // Copies bytes to the back of a piece, which first moves to a new buffer if it has no room.
 pub inline fn Copier.append(edit self, edit piece: Piece, bytes: [u8]) {
   proved require piece.size() + bytes.size <= @policy.copy_threshold
-  tested claim piece.bytes() == old piece.bytes() + bytes
-  tested claim if not pins_huge_storage(@policy, old piece) {
-    not pins_huge_storage(@policy, piece)
-  }
+  claim piece.bytes() == old piece.bytes() + bytes
+  claim if not pins_huge_storage(@policy, old piece) { not pins_huge_storage(@policy, piece) }
 
   if piece.grow_back(bytes) {
     @copied += bytes.size
@@ -79,7 +75,7 @@ pub inline fn Copier.append(edit self, edit piece: Piece, bytes: [u8]) {
 // Makes one piece out of two, by copying the smaller to the larger.
 pub inline fn Copier.merge(edit self, edit first: Piece, edit second: Piece) {
   proved require first.size() + second.size() <= @policy.copy_threshold
-  tested claim first.bytes() == old first.bytes() + old second.bytes()
+  claim first.bytes() == old first.bytes() + old second.bytes()
 
   if first.size() >= second.size() {
     @append(edit first, second.bytes())
@@ -93,16 +89,17 @@ pub inline fn Copier.merge(edit self, edit first: Piece, edit second: Piece) {
 pub fn Copier.part(edit self, piece: Piece, start: Size, end: Size) -> Piece {
   require start < end <= piece.size()
   proved require is_admissible(@policy, piece)
-  tested claim result.bytes() == piece.bytes()[start..end]
-  tested claim is_admissible(@policy, result)
-  tested claim if piece.size() > @policy.copy_threshold { @copied == old @copied }
+  claim result.bytes() == piece.bytes()[start..end]
+  claim is_admissible(@policy, result)
+  claim if piece.size() > @policy.copy_threshold { @copied == old @copied }
 
   piece.shared_part(start, end) else @copy_small(piece.bytes()[start..end])
 }
 
-// The same as `part` and then `unpinned`, but a sliver never refers to its chunk.
+// The same as `part` and then `unpin`, but a sliver never refers to its chunk.
 pub inline fn Copier.unpinned_part(edit self, piece: Piece, start: Size, end: Size) -> Piece {
   require start < end <= piece.size()
+  proved require is_admissible(@policy, piece)
 
   if piece.chunk_id() is none or @policy.is_sliver(end - start, piece.storage_size()) {
     return @copy_small(piece.bytes()[start..end])
@@ -113,9 +110,9 @@ pub inline fn Copier.unpinned_part(edit self, piece: Piece, start: Size, end: Si
 
 // Copies a sliver out of its chunk, and leaves any other piece as it is.
 pub inline fn Copier.unpin(edit self, edit piece: Piece) {
-  tested claim piece.bytes() == old piece.bytes()
-  tested claim not pins_huge_storage(@policy, piece)
-  tested claim if old piece.size() > @policy.copy_threshold {
+  claim piece.bytes() == old piece.bytes()
+  claim not pins_huge_storage(@policy, piece)
+  claim if old piece.size() > @policy.copy_threshold {
     identical(piece, old piece) and @copied == old @copied
   }
 
@@ -128,8 +125,8 @@ pub inline fn Copier.unpin(edit self, edit piece: Piece) {
 // Readies a piece from outside the chain. A split would have to copy from a buffer, so only a
 // small piece may stay in one.
 pub inline fn Copier.admitted(self, take piece: Piece) -> Piece {
-  tested claim result.bytes() == old piece.bytes()
-  tested claim is_admissible(@policy, result)
+  claim result.bytes() == old piece.bytes()
+  claim is_admissible(@policy, result)
 
   if @policy.is_small(piece.size()) { piece } else { piece.frozen() }
 }

@@ -4,7 +4,7 @@ part of chunkchain
 
 // Adds a copy of some bytes at the back. For a few bytes, that's faster than making a Chunk.
 pub fn Chain.append_copy(edit self, bytes: [u8]) uses Random {
-  tested claim @contents() == old @contents() + bytes
+  claim @contents() == old @contents() + bytes
 
   if bytes.is_empty() { return }
   if @merges_at_back(bytes.size) {
@@ -17,7 +17,7 @@ pub fn Chain.append_copy(edit self, bytes: [u8]) uses Random {
 
 // Adds a copy of some bytes at the front, such as a header.
 pub fn Chain.prepend_copy(edit self, bytes: [u8]) uses Random {
-  tested claim @contents() == bytes + old @contents()
+  claim @contents() == bytes + old @contents()
 
   if bytes.is_empty() { return }
   if @merges_at_front(bytes.size) {
@@ -30,16 +30,16 @@ pub fn Chain.prepend_copy(edit self, bytes: [u8]) uses Random {
 
 // Returns a copy of all the bytes. It edits the chain only to count them.
 pub fn Chain.to_list(edit self) -> List<u8> {
-  tested claim result == @contents() and @contents() == old @contents()
+  claim result == @contents() and @contents() == old @contents()
 
   @copier.concatenated(@pieces, @size())
 }
 
 // Makes `front` at least count bytes long. They're copied only if there's a seam among them.
 pub fn Chain.make_contiguous(edit self, count: Int) fails OutOfRange uses Random {
-  tested claim succeeds == (0 <= count <= old @size())
-  tested claim @contents() == old @contents()
-  tested claim if succeeds { @front().size >= count } else { identical(self, old self) }
+  claim succeeds == (0 <= count <= old @size())
+  claim @contents() == old @contents()
+  claim if succeeds { @front().size >= count } else { identical(self, old self) }
 
   if not 0 <= count <= @size() { fail OutOfRange { count, size: @size() } }
   if @front().size < count { @replace_front_with_copy(count) }
@@ -48,14 +48,14 @@ pub fn Chain.make_contiguous(edit self, count: Int) fails OutOfRange uses Random
 // If the chain retains more bytes than are live, copies it to one piece that retains just those.
 // This is the way to free a huge chunk that's held by a piece above the threshold.
 pub fn Chain.compact(edit self) uses Random {
-  tested claim @contents() == old @contents()
+  claim @contents() == old @contents()
 
   if @retained() > @size() { @replace_front_with_copy(@size()) }
 }
 
 fn Chain.replace_front_with_copy(edit self, count: Size) {
   require 0 < count <= @size()
-  tested claim @contents() == old @contents() and @front().size >= count
+  claim @contents() == old @contents() and @front().size >= count
 
   bytes = @copier.concatenated(@pieces, count)
   @drop_front(count)

@@ -8,7 +8,7 @@ pub type ByteOrder = big | little
 pub type Width = Int where 1 <= it <= 8
 
 pub fn Chain.get(self, at: Int) -> u8? {
-  tested claim result == @contents().get(at)
+  claim result == @contents().get(at)
 
   if @pieces.front().get(at) is some(byte) { return byte }
   if not 0 <= at < @size() { return none }
@@ -26,8 +26,8 @@ pub fn Chain.le64(self, at: Int) -> u64? { @unsigned(at, 8, :little) }
 
 // Reads an unsigned integer of any width, such as a length of three bytes.
 pub inline fn Chain.unsigned(self, at: Int, width: Width, order: ByteOrder) -> u64? {
-  tested claim (result is not none) == (0 <= at <= @size() - width)
-  tested claim if result is some(value) { value == number_in(@contents()[at..at + width], order) }
+  claim (result is not none) == (0 <= at <= @size() - width)
+  claim if result is some(value) { value == number_in(@contents()[at..at + width], order) }
 
   front = @pieces.front()
   word = if 0 <= at <= front.size - width and front.size >= 8 {
@@ -44,8 +44,8 @@ pub inline fn Chain.unsigned(self, at: Int, width: Width, order: ByteOrder) -> u
 
 // Reads an integer in two's complement.
 pub fn Chain.signed(self, at: Int, width: Width, order: ByteOrder) -> Int? {
-  tested claim (result is not none) == (0 <= at <= @size() - width)
-  tested claim if result is some(value) {
+  claim (result is not none) == (0 <= at <= @size() - width)
+  claim if result is some(value) {
     value == twos_complement(number_in(@contents()[at..at + width], order), width)
   }
 
@@ -65,7 +65,7 @@ inline fn word_in(bytes: [u8], at: Size) -> u64 {
 // anything.
 fn load_word(pieces: PieceList, at: Int, width: Width) -> u64 {
   require 0 <= at <= pieces.size - width
-  tested claim every k in 0..width { byte_of(result, k) == pieces.contents()[at + k] }
+  claim every k in 0..width { byte_of(result, k) == pieces.contents()[at + k] }
 
   place = pieces.locate(at)
   proof piece_list.piece_is_in_place(pieces, place.index)

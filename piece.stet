@@ -45,7 +45,7 @@ pub fn Piece.in_buffer(take bytes: List<u8>) -> Piece {
 // Copies bytes into a new buffer that they fill.
 pub inline fn Piece.copy_of(bytes: [u8]) -> Piece {
   require bytes.size > 0
-  tested claim result.bytes() == bytes
+  claim result.bytes() == bytes
 
   Piece { storage: :buffer(Buffer.copy_of(bytes)), length: bytes.size }
 }
@@ -86,7 +86,7 @@ pub fn Piece.drop_back(edit self, count: Size) {
 
 // Copies bytes into the room before the piece. Returns false if there isn't enough.
 pub inline fn Piece.grow_front(edit self, bytes: [u8]) -> Bool {
-  tested claim @bytes() == if result { bytes + old @bytes() } else { old @bytes() }
+  claim @bytes() == if result { bytes + old @bytes() } else { old @bytes() }
 
   length = @length + bytes.size
   if edit @storage is :buffer(buffer) and length <= buffer.bytes.size {
@@ -100,7 +100,7 @@ pub inline fn Piece.grow_front(edit self, bytes: [u8]) -> Bool {
 
 // Copies bytes into the room after the piece. Returns false if there isn't enough.
 pub inline fn Piece.grow_back(edit self, bytes: [u8]) -> Bool {
-  tested claim @bytes() == if result { old @bytes() + bytes } else { old @bytes() }
+  claim @bytes() == if result { old @bytes() + bytes } else { old @bytes() }
 
   length = @length + bytes.size
   if edit @storage is :buffer(buffer) and bytes.size <= buffer.room() {
@@ -114,7 +114,7 @@ pub inline fn Piece.grow_back(edit self, bytes: [u8]) -> Bool {
 
 // Copies bytes and then the piece's own to a new buffer, which has spare room on each side.
 pub fn Piece.move_and_grow_front(edit self, bytes: [u8], spare: Size) {
-  tested claim @bytes() == bytes + old @bytes()
+  claim @bytes() == bytes + old @bytes()
 
   var buffer = Buffer.with_room(spare + bytes.size, @bytes(), spare)
   buffer.overwrite(spare, bytes)
@@ -123,7 +123,7 @@ pub fn Piece.move_and_grow_front(edit self, bytes: [u8], spare: Size) {
 
 // Copies the piece's own bytes and then these to a new buffer, which has spare room on each side.
 pub fn Piece.move_and_grow_back(edit self, bytes: [u8], spare: Size) {
-  tested claim @bytes() == old @bytes() + bytes
+  claim @bytes() == old @bytes() + bytes
 
   var buffer = Buffer.with_room(spare, @bytes(), bytes.size + spare)
   buffer.extend(bytes)

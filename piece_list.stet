@@ -12,12 +12,12 @@ pub type PieceList {
   last: Piece? = none,
   pub readonly size: Size = 0,
 }
-  tested claim @size == @contents().size
-  tested claim if @first is none { @last is none }
-  tested claim if @last is none { count_of(@middle) == 0 }
+  claim @size == @contents().size
+  claim if @first is none { @last is none }
+  claim if @last is none { count_of(@middle) == 0 }
 
 pub fn PieceList.new() -> PieceList {
-  tested claim result.contents() == []
+  claim result.contents() == []
 
   PieceList {}
 }
@@ -66,8 +66,8 @@ fn is_counted_in(middle: Box<PieceQueue>?, piece: Piece) -> Bool {
 // Finds the byte that's `at` bytes from the front, in at most logarithmic time.
 pub fn PieceList.locate(self, at: Int) -> Place {
   require 0 <= at < @size
-  tested claim result.index < @count() and result.offset < @piece(result.index).size()
-  tested claim @bytes_before(result.index).size + result.offset == at
+  claim result.index < @count() and result.offset < @piece(result.index).size()
+  claim @bytes_before(result.index).size + result.offset == at
 
   if at < @first_size() { return Place { index: 0, offset: at } }
 
@@ -82,9 +82,9 @@ pub fn PieceList.locate(self, at: Int) -> Place {
 }
 
 pub inline fn PieceList.push_back(edit self, take piece: Piece) {
-  tested claim @contents() == old @contents() + old piece.bytes()
-  tested claim @count() == old @count() + 1 and identical(@piece(@count() - 1), old piece)
-  tested claim every index in 0..old @count() { identical(@piece(index), (old self).piece(index)) }
+  claim @contents() == old @contents() + old piece.bytes()
+  claim @count() == old @count() + 1 and identical(@piece(@count() - 1), old piece)
+  claim every index in 0..old @count() { identical(@piece(index), (old self).piece(index)) }
 
   @size += piece.size()
   if @first is none {
@@ -95,9 +95,9 @@ pub inline fn PieceList.push_back(edit self, take piece: Piece) {
 }
 
 pub inline fn PieceList.push_front(edit self, take piece: Piece) {
-  tested claim @contents() == old piece.bytes() + old @contents()
-  tested claim @count() == old @count() + 1 and identical(@piece(0), old piece)
-  tested claim every index in 1..@count() { identical(@piece(index), (old self).piece(index - 1)) }
+  claim @contents() == old piece.bytes() + old @contents()
+  claim @count() == old @count() + 1 and identical(@piece(0), old piece)
+  claim every index in 1..@count() { identical(@piece(index), (old self).piece(index - 1)) }
 
   @size += piece.size()
   next = replace(edit @first, piece) else return
@@ -112,9 +112,9 @@ inline fn queue_in(edit middle: Box<PieceQueue>?) -> edit PieceQueue {
 
 pub fn PieceList.pop_back(edit self) -> Piece {
   require @size > 0
-  tested claim @contents() + result.bytes() == old @contents()
-  tested claim @count() == old @count() - 1 and identical(result, (old self).piece(@count()))
-  tested claim every index in 0..@count() { identical(@piece(index), (old self).piece(index)) }
+  claim @contents() + result.bytes() == old @contents()
+  claim @count() == old @count() - 1 and identical(result, (old self).piece(@count()))
+  claim every index in 0..@count() { identical(@piece(index), (old self).piece(index)) }
 
   piece = @last.take() else @first.take() else panic("a list with bytes has a piece")
   if edit @middle is some(middle) and middle.size > 0 { @last = middle.pop_back() }
@@ -124,9 +124,9 @@ pub fn PieceList.pop_back(edit self) -> Piece {
 
 pub inline fn PieceList.pop_front(edit self) -> Piece {
   require @size > 0
-  tested claim result.bytes() + @contents() == old @contents()
-  tested claim @count() == old @count() - 1 and identical(result, (old self).piece(0))
-  tested claim every index in 0..@count() { identical(@piece(index), (old self).piece(index + 1)) }
+  claim result.bytes() + @contents() == old @contents()
+  claim @count() == old @count() - 1 and identical(result, (old self).piece(0))
+  claim every index in 0..@count() { identical(@piece(index), (old self).piece(index + 1)) }
 
   next: Piece? = if edit @middle is some(middle) and middle.size > 0 {
     middle.pop_front()
@@ -139,16 +139,12 @@ pub inline fn PieceList.pop_front(edit self) -> Piece {
   piece
 }
 
-// Gives up the pieces, from first to last.
-pub inline fn PieceList.drain(take self, receive: fn(take Piece)) {
-  PieceList { first, middle, last, .. } = take self
-  if take first is some(piece) { receive(piece) }
-  if take middle is some(queue) {
-    var remaining = queue
-    while remaining.size > 0 { receive(remaining.pop_front()) }
-  }
+// Gives up the first and the last piece of a list that has no others.
+pub inline fn PieceList.into_ends(take self) -> (Piece?, Piece?) {
+  require @count() <= 2
 
-  if take last is some(piece) { receive(piece) }
+  PieceList { first, last, .. } = take self
+  (first, last)
 }
 
 // Changes the first piece where it is.

@@ -19,14 +19,14 @@ pub type PieceQueue {
   ledger: Ledger? = none,
   pub readonly size: Size = 0,
 }
-  tested claim @size == @contents().size
-  tested claim are_end_to_end(@entries.items(), @front_position, @front_position + @size)
+  claim @size == @contents().size
+  claim are_end_to_end(@entries.items(), @front_position, @front_position + @size)
 
 // Where a byte is: the index of its piece, and its offset in that piece.
 pub data Place { index: Size, offset: Size }
 
 pub fn PieceQueue.new() -> PieceQueue {
-  tested claim result.contents() == []
+  claim result.contents() == []
 
   PieceQueue {}
 }
@@ -79,8 +79,8 @@ fn ledger_of(entries: Deque<Entry>) -> Ledger {
 // Finds the byte that's `at` bytes from the front, in at most logarithmic time.
 pub fn PieceQueue.locate(self, at: Int) -> Place {
   require 0 <= at < @size
-  tested claim result.index < @count() and result.offset < @piece(result.index).size()
-  tested claim @bytes_before(result.index).size + result.offset == at
+  claim result.index < @count() and result.offset < @piece(result.index).size()
+  claim @bytes_before(result.index).size + result.offset == at
 
   position = @front_position + at
 
@@ -118,9 +118,9 @@ pub fn PieceQueue.locate(self, at: Int) -> Place {
 }
 
 pub inline fn PieceQueue.push_back(edit self, take piece: Piece) {
-  tested claim @contents() == old @contents() + old piece.bytes()
-  tested claim @count() == old @count() + 1 and identical(@piece(@count() - 1), old piece)
-  tested claim every index in 0..old @count() { identical(@piece(index), (old self).piece(index)) }
+  claim @contents() == old @contents() + old piece.bytes()
+  claim @count() == old @count() + 1 and identical(@piece(@count() - 1), old piece)
+  claim every index in 0..old @count() { identical(@piece(index), (old self).piece(index)) }
 
   @record(piece)
   position = @front_position + @size
@@ -129,9 +129,9 @@ pub inline fn PieceQueue.push_back(edit self, take piece: Piece) {
 }
 
 pub fn PieceQueue.push_front(edit self, take piece: Piece) {
-  tested claim @contents() == old piece.bytes() + old @contents()
-  tested claim @count() == old @count() + 1 and identical(@piece(0), old piece)
-  tested claim every index in 1..@count() { identical(@piece(index), (old self).piece(index - 1)) }
+  claim @contents() == old piece.bytes() + old @contents()
+  claim @count() == old @count() + 1 and identical(@piece(0), old piece)
+  claim every index in 1..@count() { identical(@piece(index), (old self).piece(index - 1)) }
 
   @record(piece)
   @front_position -= piece.size()
@@ -141,9 +141,9 @@ pub fn PieceQueue.push_front(edit self, take piece: Piece) {
 
 pub fn PieceQueue.pop_back(edit self) -> Piece {
   require @size > 0
-  tested claim @contents() + result.bytes() == old @contents()
-  tested claim @count() == old @count() - 1 and identical(result, (old self).piece(@count()))
-  tested claim every index in 0..@count() { identical(@piece(index), (old self).piece(index)) }
+  claim @contents() + result.bytes() == old @contents()
+  claim @count() == old @count() - 1 and identical(result, (old self).piece(@count()))
+  claim every index in 0..@count() { identical(@piece(index), (old self).piece(index)) }
 
   Entry { piece, .. } = @entries.pop_back() else panic("a queue with bytes has a piece")
   if edit @ledger is some(kept) { kept.remove(piece) }
@@ -153,9 +153,9 @@ pub fn PieceQueue.pop_back(edit self) -> Piece {
 
 pub inline fn PieceQueue.pop_front(edit self) -> Piece {
   require @size > 0
-  tested claim result.bytes() + @contents() == old @contents()
-  tested claim @count() == old @count() - 1 and identical(result, (old self).piece(0))
-  tested claim every index in 0..@count() { identical(@piece(index), (old self).piece(index + 1)) }
+  claim result.bytes() + @contents() == old @contents()
+  claim @count() == old @count() - 1 and identical(result, (old self).piece(0))
+  claim every index in 0..@count() { identical(@piece(index), (old self).piece(index + 1)) }
 
   Entry { piece, .. } = @entries.pop_front() else panic("a queue with bytes has a piece")
   if edit @ledger is some(kept) { kept.remove(piece) }

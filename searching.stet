@@ -4,8 +4,8 @@ part of chunkchain
 
 // Returns the first position at or after start that has this byte.
 pub fn Chain.find(self, byte: u8, start: Int = 0) -> Int? {
-  tested claim if result is some(at) { start <= at and @contents().get(at) == byte }
-  tested claim every at in max(start, 0)..(result else @size()) { @contents()[at] != byte }
+  claim if result is some(at) { start <= at and @contents().get(at) == byte }
+  claim every at in max(start, 0)..(result else @size()) { @contents()[at] != byte }
 
   @find_in_pieces(max(start, 0), bytes => bytes.find(byte))
 }
@@ -42,7 +42,7 @@ fn Chain.find_across_seams(self, needle: [u8], first: Int) -> Int? {
 }
 
 pub fn Chain.starts_with(self, prefix: [u8]) -> Bool {
-  tested claim result == prefix.is_prefix_of(@contents())
+  claim result == prefix.is_prefix_of(@contents())
 
   var rest = prefix
   for index in 0..@pieces.count() {
