@@ -1,6 +1,5 @@
 // A run of bytes that are next to each other in memory.
 
-import hint
 import ./buffer { Buffer }
 import ./chunk { Chunk, ChunkId }
 
@@ -131,10 +130,7 @@ pub fn Piece.move_and_grow_back(edit self, bytes: [u8], spare: Size) {
 }
 
 // Copies the piece's bytes to a new buffer that they fill.
-pub fn Piece.move_out(edit self) {
-  hint.no_inline()
-  self = Piece.copy_of(@bytes())
-}
+pub fn Piece.move_out(edit self) { self = Piece.copy_of(@bytes()) }
 
 // Returns another piece that refers to some of these bytes, or none if they're in a buffer.
 pub inline fn Piece.shared_part(self, start: Size, end: Size) -> Piece? {
