@@ -3,6 +3,7 @@
 ## Open questions
 - **What is "retained"?** It's taken to be the memory that one chain keeps alive: the whole of each chunk that it refers to, counted once however many pieces refer to it. Stet can't tell whether two references lead to the same allocation, so each chunk gets a random 126-bit id. That's why a program has to grant this package `Random`. The other way is to have every caller number its own chunks, and a slip there would spoil the count silently.
 - **How small is "tiny", and how large is "huge"?** The spec gives no numbers. The copy threshold is 256 bytes, and a chunk is huge from 64 times that. A chain's `Policy` changes both.
+- **May the room in a buffer change, and the counts with it?** Tuning has kept every count as it was, since a caller can see them. So a short message that gets a header is copied twice: out of its chunk, and then to a buffer with room. A trial that gave buffers their room differently kept the same bytes and seams, and took about a fifth less time and memory on bench/relay.stet. But `retained()` and `copied()` gave other numbers, so it's been left out.
 
 ## Rules that must always hold
 1. I get the same bytes, integers and search results as I would from one flat array, wherever the seams fall.

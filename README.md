@@ -68,23 +68,27 @@ The default is `Policy { copy_threshold: 256, huge_ratio: 64 }`. A threshold of 
 | `retained()` | The bytes that this chain keeps alive: each chunk that it refers to, whole and once, and each of its buffers, with its room. |
 | `copied()` | The bytes that have been copied for this chain and those joined to it, whether or not you asked. A split or a slice starts with the copies that it took to make it. |
 
-They leave out what the package can't see: the spare capacity of a list that you gave to `Chunk`, and copies that Stet itself makes. It copies that list if you go on using it, or if you make the chunk in a pool task or an isolated task. `retained()` also leaves out the chain's own list of pieces.
+They leave out what the package can't see: the spare capacity of a list that you gave to `Chunk`, and copies that Stet itself makes. It copies that list if you go on using it, or if you make the chunk in a pool task or an isolated task. `retained()` also leaves out the chain's own list of pieces and its table of chunks, which stay at their largest size for as long as the chain lives.
 
 ## Speed
-Adding a chunk takes constant time (amortized), and a read takes time that's at most logarithmic in the number of pieces. Drops, splits, slices and joins take time for each piece that they move, `retained()` visits every piece, and a search is linear in the bytes that it passes.
+Adding a chunk takes constant time (amortized), and so do the three counts. A read takes time that's at most logarithmic in the number of pieces. Drops, splits, slices and joins take time for each piece that they move, and a search is linear in the bytes that it passes.
 
-These times are from one run of bench/main.stet, which `stet build bench/main.stet -o tmp/bench` builds. A chain wins once payloads reach about a kilobyte, and a flat list wins on tiny ones, on searching and on random reads.
+A chain of one or two pieces allocates no list of them. One that grows past ten starts a table of its chunks, which is what makes `retained()` quick. That adds 20 to 90 ns for each piece of a chunk that passes through it, even if you never ask for the count.
+
+bench/relay.stet is the traffic of a relay with 200 connections, which splits off each message, reads three integers from it, puts two headers on it and writes it out. Its 20 million messages take about 2.7 seconds, including making the chunks. It peaks at 295 MB, when the slow connections have 141 MB waiting and the chains retain 223 MB.
+
+These times are from one run of bench/main.stet, which `stet build bench/main.stet -o tmp/bench` builds. A chain wins on payloads of a kilobyte or more, and a flat list wins on tiny appends, on searching and on random reads.
 
 | Job | Chain | Flat list |
 |-|-:|-:|
-| Split off a message of 64 bytes | 61 ns | 23 ns |
-| Split off a message of 1,024 bytes | 48 ns | 79 ns |
-| Split off a message of 16,384 bytes | 60 ns | 901 ns |
-| Put three headers on 1,460 bytes | 94 ns | 136 ns |
-| Put three headers on 65,536 bytes | 106 ns | 8,211 ns |
-| Append four bytes | 26 ns | 4 ns |
-| Search pieces of 1,460 bytes, per KiB | 324 ns | 216 ns |
-| Read an integer anywhere in 256 MiB of those | 229 ns | 31 ns |
+| Split off a message of 64 bytes | 29 ns | 27 ns |
+| Split off a message of 1,024 bytes | 11 ns | 75 ns |
+| Split off a message of 16,384 bytes | 14 ns | 939 ns |
+| Put three headers on 1,460 bytes | 63 ns | 165 ns |
+| Put three headers on 65,536 bytes | 62 ns | 9,743 ns |
+| Append four bytes | 15 ns | 2 ns |
+| Search pieces of 1,460 bytes, per KiB | 139 ns | 99 ns |
+| Read an integer anywhere in 256 MiB of those | 129 ns | 21 ns |
 
 ## What's proved
 The proofs are about calls that return.
@@ -96,5 +100,5 @@ The proofs are about calls that return.
 
 ## What's only tested
 - `find_bytes` and `be16` to `le64`, against flat arrays, with every placing of the seams in short inputs.
-- `retained()` and `copied()`. Generated steps are run on chains and on flat lists that track where each byte came from. That checks `retained()` exactly and `copied()` from below, and examples check the exact count for each kind of copy. `retained()` also relies on no two chunks drawing the same 126-bit id.
+- `retained()` and `copied()`. Generated steps are run on chains and on flat lists that track where each byte came from. That checks `retained()` exactly and `copied()` from below, and examples check the exact count for each kind of copy. Both counts, and every seam, are also compared exactly with a plain version of a chain in tests/plain.tests, on generated steps and on a relay's traffic. `retained()` also relies on no two chunks drawing the same 126-bit id.
 - Speed, and that no call panics. Indexes and sums that aren't proved safe are checked at run time.
