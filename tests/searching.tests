@@ -76,3 +76,21 @@ test "a needle is found wherever it is in a long piece, with or without a near m
     for start in [-1, 1, at, at + 1] { check_searches(chain, flat, needle, start) }
   }
 }
+
+test "a partial match that has to fall back twice at one byte" {
+  expect chain_of(["abaa", "baba"]).find_bytes("ababa") == 3
+}
+
+// A text that's a start of the needle, any letter and then an end of the needle leaves a partial
+// match of each length, and shows whether the search kept too much of it or too little.
+test "every needle of up to seven letters, after each of its false starts" {
+  needle = word(each(2..1 << 8))
+  for matched in 0..needle.size {
+    for resumed in 0..needle.size {
+      for letter in ["a", "b"] {
+        flat = concat([needle[..matched], letter, needle[resumed..]])
+        expect cut_up(flat, seams: -1).find_bytes(needle) == plain_find(flat, needle, 0)
+      }
+    }
+  }
+}
