@@ -9,6 +9,7 @@ import ./copier { Copier }
 import ./matcher { Matcher }
 import ./piece { Piece }
 import ./piece_list { PieceList }
+import ./piece_queue { Place }
 import ./policy
 import ./scan
 

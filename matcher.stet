@@ -3,13 +3,24 @@
 // Inside a piece it uses the standard search. Near a seam it goes a byte at a time, by the method
 // of Knuth, Morris and Pratt, which only has to remember how much of the needle it has just seen.
 
+part proofs/matcher
+
 pub type Matcher {
-  needle: [u8],
+  pub readonly needle: [u8],
   // The size of the longest start of the needle that the bytes so far end with.
   matched: Size = 0,
   // It's built at the first seam, so a search that ends in its first piece doesn't allocate.
   fallbacks: List<Size> = [],
-}
+  // The pieces that have been searched in vain.
+  pub readonly seen: ProofOnly<List<u8>> = proof_only([]),
+} where matched < needle.size
+  claim is_longest_overlap(@seen, 0, @seen.size, @needle, @matched)
+  claim if @fallbacks.size == 0 {
+    @matched == 0
+  } else {
+    are_fallbacks(@fallbacks, @needle, @needle.size)
+  }
+  claim every at in 0..@seen.size { not appears_at(@seen, @needle, at) }
 
 pub fn Matcher.new(needle: [u8]) -> Matcher {
   require needle.size > 0
@@ -20,32 +31,77 @@ pub fn Matcher.new(needle: [u8]) -> Matcher {
 // Searches the next piece, and returns the offset in it at which the first match ends. A matcher
 // that has found its match isn't to be fed again.
 pub fn Matcher.feed(edit self, bytes: [u8]) -> Size? {
+  spec text = old @seen + bytes
+  claim @needle == old @needle
+  claim if result is some(end) {
+    end <= bytes.size and is_first_match(text, @needle, old @seen.size + end - @needle.size)
+  } else {
+    @seen == text
+  }
+
   // Follow a partial match for as long as it begins in an earlier piece.
-  var at = 0
-  while @matched > at {
+  var at = 0, matched = @matched
+  while matched > at {
+    invariant 0 <= at <= bytes.size and 0 <= matched < @needle.size
+    invariant matched == 0 or @fallbacks.size > 0
+    invariant is_longest_overlap(text, 0, @seen.size + at, @needle, matched)
+    invariant every start in 0..@seen.size + at - @needle.size + 1 {
+      not appears_at(text, @needle, start)
+    }
+
     decreases bytes.size - at
 
-    @step(try bytes.get(at))
+    if at == bytes.size {
+      (@matched, @seen) = (matched, proof_only(text))
+      return none
+    }
+
+    proof step_keeps_longest(text, 0, @seen.size + at, @needle, matched)
+    matched = extended(@needle, @fallbacks, matched, bytes[at])
     at += 1
-    if @matched == @needle.size { return at }
+    if matched == @needle.size { return at }
+  }
+
+  prove every start in 0..@seen.size { not appears_at(text, @needle, start) } by {
+    no_match_before_overlap(text, @seen.size + at, @needle, matched, start)
+  }
+
+  prove every start in @seen.size..text.size {
+    appears_at(text, @needle, start) == appears_at(bytes, @needle, start - @seen.size)
   }
 
   if bytes.find_bytes(@needle) is some(start) { return start + @needle.size }
 
   // A match may still begin in the last few bytes.
   if @fallbacks.is_empty() { @fallbacks = fallbacks_of(@needle) }
-  @matched = 0
-  for byte in bytes.last_items(@needle.size - 1) { @step(byte) }
+  tail_start = max(bytes.size - @needle.size + 1, 0)
+  spec tail = @seen.size + tail_start
+  spec followed = matched
+  matched = 0
+  for index in tail_start..bytes.size {
+    invariant 0 <= matched <= index - tail_start
+    invariant is_longest_overlap(text, tail, @seen.size + index, @needle, matched)
+
+    proof step_keeps_longest(text, tail, @seen.size + index, @needle, matched)
+    matched = extended(@needle, @fallbacks, matched, bytes[index])
+  }
+
+  proof tail_is_enough(text, @seen.size + at, tail, @needle, followed, matched)
+  (@matched, @seen) = (matched, proof_only(text))
   none
 }
-
-fn Matcher.step(edit self, byte: u8) { @matched = extended(@needle, @fallbacks, @matched, byte) }
 
 // Item n is the size of the longest shorter start of the needle that its first n + 1 bytes end
 // with.
 fn fallbacks_of(needle: [u8]) -> List<Size> {
+  require needle.size > 0
+  claim result.size == needle.size and are_fallbacks(result, needle, needle.size)
+
   var fallbacks = List.filled(needle.size, Size(0))
   for at in 1..needle.size {
+    invariant are_fallbacks(fallbacks, needle, at)
+
+    proof step_keeps_longest(needle, 1, at, needle, fallbacks[at - 1])
     fallbacks[at] = extended(needle, fallbacks, fallbacks[at - 1], needle[at])
   }
 
@@ -54,7 +110,60 @@ fn fallbacks_of(needle: [u8]) -> List<Size> {
 
 // Returns how much of the needle is matched after one more byte.
 fn extended(needle: [u8], fallbacks: [Size], matched: Size, byte: u8) -> Size {
+  proved require matched < needle.size and are_fallbacks(fallbacks, needle, matched)
+  claim is_next_overlap(needle, matched, byte, result)
+
   var kept = matched
-  while kept > 0 and needle[kept] != byte { kept = fallbacks[kept - 1] }
+  while kept > 0 and needle[kept] != byte {
+    invariant overlaps(needle, matched, needle, kept)
+    invariant every size in kept + 1..matched + 1 {
+      not (overlaps(needle, matched, needle, size) and needle[size] == byte)
+    }
+
+    decreases kept
+
+    prove every size in 0..kept + 1 {
+      overlaps(needle, matched, needle, size) == overlaps(needle, kept, needle, size)
+    } by {
+      shorter_overlap(needle, matched, needle, kept, size)
+    }
+
+    kept = fallbacks[kept - 1]
+  }
+
   if needle[kept] == byte { kept + 1 } else { 0 }
+}
+
+pub spec fn is_first_match(text: [u8], needle: [u8], at: Int) -> Bool {
+  appears_at(text, needle, at) and every earlier in 0..at { not appears_at(text, needle, earlier) }
+}
+
+// Whether text[..end] ends with the first `size` bytes of the needle.
+spec fn overlaps(text: [u8], end: Int, needle: [u8], size: Int) -> Bool {
+  0 <= size <= end <= text.size
+    and size <= needle.size
+    and every k in 0..size { text[end - size + k] == needle[k] }
+}
+
+// Whether that's the longest start of the needle that text[start..end] ends with.
+spec fn is_longest_overlap(text: [u8], start: Int, end: Int, needle: [u8], size: Int) -> Bool {
+  size <= end - start
+    and overlaps(text, end, needle, size)
+    and every longer in size + 1..end - start + 1 { not overlaps(text, end, needle, longer) }
+}
+
+// Whether the first `count` items of the table are right.
+spec fn are_fallbacks(fallbacks: [Size], needle: [u8], count: Int) -> Bool {
+  count <= needle.size
+    and fallbacks.size == needle.size
+    and every n in 0..count { is_longest_overlap(needle, 1, n + 1, needle, fallbacks[n]) }
+}
+
+// Whether `next` is the longest start of the needle that needle[..matched] + [byte] ends with.
+spec fn is_next_overlap(needle: [u8], matched: Int, byte: u8, next: Int) -> Bool {
+  0 <= next <= matched + 1 <= needle.size
+    and (next == 0 or (overlaps(needle, matched, needle, next - 1) and needle[next - 1] == byte))
+    and every size in next..matched + 1 {
+      not (overlaps(needle, matched, needle, size) and needle[size] == byte)
+    }
 }

@@ -11,6 +11,8 @@ pub const window = 128
 // the right place. Returns the window's size if there's none.
 pub simd fn first_candidate(bytes: [u8], needle: [u8]) -> Size {
   require needle.size > 0, bytes.size >= window + needle.size - 1
+  claim result == window or (result < window and is_candidate(bytes, needle, result))
+  claim every at in 0..result { not is_candidate(bytes, needle, at) }
 
   bytes.prefetch(4 * window)  // The next few searches will want these.
   (first, last) = (needle[0], needle[needle.size - 1])
@@ -19,4 +21,11 @@ pub simd fn first_candidate(bytes: [u8], needle: [u8]) -> Size {
   low = masks.bitmask_x64(k => (starts[k] == first) & (ends[k] == last))
   high = masks.bitmask_x64(k => (starts[64 + k] == first) & (ends[64 + k] == last))
   masks.first_set_bit(low) + Int(low == 0) * masks.first_set_bit(high)
+}
+
+pub spec fn is_candidate(bytes: [u8], needle: [u8], at: Int) -> Bool {
+  0 <= at
+    and 0 < needle.size <= bytes.size - at
+    and bytes[at] == needle[0]
+    and bytes[at + needle.size - 1] == needle[needle.size - 1]
 }

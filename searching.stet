@@ -7,14 +7,31 @@ pub fn Chain.find(self, byte: u8, start: Int = 0) -> Int? {
   claim if result is some(at) { start <= at and @contents().get(at) == byte }
   claim every at in max(start, 0)..(result else @size()) { @contents()[at] != byte }
 
-  @find_in_pieces(max(start, 0), bytes => bytes.find(byte))
+  first = max(start, 0)
+  if first >= @size() { return none }
+
+  place = @pieces.locate(first)
+  var position = first
+  for index in place.index..@pieces.count() {
+    invariant position == max(first, @pieces.bytes_before(index).size) and position <= @size()
+    invariant index == place.index or first < @pieces.bytes_before(index).size
+    invariant every at in first..position { @contents()[at] != byte }
+
+    proof piece_list.piece_is_in_place(@pieces, index)
+    bytes = bytes_from(@pieces, place, index)
+    prove every at in position..position + bytes.size { @contents()[at] == bytes[at - position] }
+    if bytes.find(byte) is some(offset) { return position + offset }
+    position += bytes.size
+  }
+
+  none
 }
 
 // Returns the first position at or after start where the needle begins. To carry on once more bytes
 // have arrived, start at the earlier size minus the needle's, even if that's negative.
 pub inline fn Chain.find_bytes(self, needle: [u8], start: Int = 0) -> Int? {
-  tested claim if result is some(at) { start <= at and appears_at(@contents(), needle, at) }
-  tested claim every at in max(start, 0)..(result else @size() + 1) {
+  claim if result is some(at) { start <= at and appears_at(@contents(), needle, at) }
+  claim every at in max(start, 0)..(result else @size() + 1) {
     not appears_at(@contents(), needle, at)
   }
 
@@ -32,13 +49,30 @@ pub inline fn Chain.find_bytes(self, needle: [u8], start: Int = 0) -> Int? {
 
 fn Chain.find_across_seams(self, needle: [u8], first: Int) -> Int? {
   require first >= 0
+  claim if result is some(at) { first <= at and appears_at(@contents(), needle, at) }
+  claim every at in first..(result else @size() + 1) { not appears_at(@contents(), needle, at) }
 
   if first > @size() - needle.size { return none }
   if needle.is_empty() { return first }
 
   var matcher = Matcher(needle)
-  end = try @find_in_pieces(first, bytes => try matcher.feed(bytes))
-  end - needle.size
+  place = @pieces.locate(first)
+  var position = first
+  for index in place.index..@pieces.count() {
+    invariant position == max(first, @pieces.bytes_before(index).size) and position <= @size()
+    invariant index == place.index or first < @pieces.bytes_before(index).size
+    invariant matcher.needle == needle and matcher.seen == @contents()[first..position]
+
+    proof piece_list.piece_is_in_place(@pieces, index)
+    bytes = bytes_from(@pieces, place, index)
+    prove matcher.seen + bytes == @contents()[first..position + bytes.size]
+    proof appears_in_part(@contents(), first, matcher.seen + bytes, needle)
+    if matcher.feed(bytes) is some(end) { return position + end - needle.size }
+    position += bytes.size
+  }
+
+  proof appears_in_part(@contents(), first, matcher.seen, needle)
+  none
 }
 
 pub fn Chain.starts_with(self, prefix: [u8]) -> Bool {
@@ -57,25 +91,15 @@ pub fn Chain.starts_with(self, prefix: [u8]) -> Bool {
   rest.is_empty()
 }
 
-// Passes the bytes from start on to `search`, a piece at a time, until it returns an offset in one.
-// Returns that as a position in the chain.
-fn Chain.find_in_pieces(self, start: Int, search: fn([u8]) -> Int?) -> Int? {
-  require start >= 0
+// The part of a piece that a search from `start` covers.
+inline fn bytes_from(pieces: PieceList, start: Place, index: Int) -> [u8] {
+  offset = if index == start.index { start.offset } else { 0 }
+  pieces.piece(index).bytes()[offset..]
+}
 
-  if start >= @size() { return none }
-
-  first = @pieces.locate(start)
-  var position = start
-  for index in first.index..@pieces.count() {
-    invariant position == max(start, @pieces.bytes_before(index).size)
-    invariant index == first.index or start < @pieces.bytes_before(index).size
-
-    proof piece_list.piece_is_in_place(@pieces, index)
-    offset = if index == first.index { first.offset } else { 0 }
-    bytes = @pieces.piece(index).bytes()[offset..]
-    if search(bytes) is some(found) { return position + found }
-    position += bytes.size
+proof fn appears_in_part(text: [u8], start: Int, part: [u8], needle: [u8]) {
+  require 0 <= start <= text.size - part.size, part == text[start..start + part.size]
+  claim every at in start..start + part.size - needle.size + 1 {
+    appears_at(text, needle, at) == appears_at(part, needle, at - start)
   }
-
-  none
 }
