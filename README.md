@@ -93,12 +93,11 @@ These times are from one run of bench/main.stet, which `stet build bench/main.st
 ## What's proved
 The proofs are about calls that return.
 - Appending, prepending, joining, splitting, slicing, dropping and the copies that you ask for give the same bytes as on a flat array, and `size()` is that array's size. They refuse just the counts that are out of range, and then change nothing.
-- `get`, `unsigned`, `signed`, `find`, `find_bytes` and `starts_with` give a flat array's answers.
+- `get`, `be16` to `le64`, `unsigned`, `signed`, `find`, `find_bytes` and `starts_with` give a flat array's answers.
 - `slices` lists the first bytes in order, with no empty slice. It keeps to both limits, and stops only at one of them or at the end.
 - No two neighbors are small together, and no small piece keeps a huge chunk alive.
 - Merging, copying out a sliver and cutting a buffer each copy only small pieces. That nothing else copies unasked is only tested.
 
 ## What's only tested
-- `be16` to `le64`, against flat arrays, with every placing of the seams in short inputs.
 - `retained()` and `copied()`. Generated steps are run on chains and on flat lists that track where each byte came from. That checks `retained()` exactly and `copied()` from below, and examples check the exact count for each kind of copy. Both counts, and every seam, are also compared exactly with a plain version of a chain in tests/plain.tests, on generated steps and on a relay's traffic. `retained()` also relies on no two chunks drawing the same 126-bit id.
 - Speed, and that no call panics. Indexes and sums that aren't proved safe are checked at run time.

@@ -45,7 +45,11 @@ pub fn Chain.size(self) -> Size {
   @pieces.size
 }
 
-pub fn Chain.is_empty(self) -> Bool { @size() == 0 }
+pub fn Chain.is_empty(self) -> Bool {
+  claim result == (@contents().size == 0)
+
+  @size() == 0
+}
 
 // The number of bytes that this chain keeps alive: the whole of each chunk that it refers to,
 // counted once, and the whole of each buffer that it has copied small pieces to. It can be less

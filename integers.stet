@@ -17,12 +17,47 @@ pub fn Chain.get(self, at: Int) -> u8? {
   @pieces.piece(place.index).bytes()[place.offset]
 }
 
-pub fn Chain.be16(self, at: Int) -> u16? { u16(try @unsigned(at, 2, :big)) }
-pub fn Chain.be32(self, at: Int) -> u32? { u32(try @unsigned(at, 4, :big)) }
-pub fn Chain.be64(self, at: Int) -> u64? { @unsigned(at, 8, :big) }
-pub fn Chain.le16(self, at: Int) -> u16? { u16(try @unsigned(at, 2, :little)) }
-pub fn Chain.le32(self, at: Int) -> u32? { u32(try @unsigned(at, 4, :little)) }
-pub fn Chain.le64(self, at: Int) -> u64? { @unsigned(at, 8, :little) }
+pub fn Chain.be16(self, at: Int) -> u16? {
+  claim (result is not none) == (0 <= at <= @size() - 2)
+  claim if result is some(value) { value == big_endian(@contents()[at..at + 2]) }
+
+  u16(try @unsigned(at, 2, :big))
+}
+
+pub fn Chain.be32(self, at: Int) -> u32? {
+  claim (result is not none) == (0 <= at <= @size() - 4)
+  claim if result is some(value) { value == big_endian(@contents()[at..at + 4]) }
+
+  u32(try @unsigned(at, 4, :big))
+}
+
+pub fn Chain.be64(self, at: Int) -> u64? {
+  claim (result is not none) == (0 <= at <= @size() - 8)
+  claim if result is some(value) { value == big_endian(@contents()[at..at + 8]) }
+
+  @unsigned(at, 8, :big)
+}
+
+pub fn Chain.le16(self, at: Int) -> u16? {
+  claim (result is not none) == (0 <= at <= @size() - 2)
+  claim if result is some(value) { value == little_endian(@contents()[at..at + 2]) }
+
+  u16(try @unsigned(at, 2, :little))
+}
+
+pub fn Chain.le32(self, at: Int) -> u32? {
+  claim (result is not none) == (0 <= at <= @size() - 4)
+  claim if result is some(value) { value == little_endian(@contents()[at..at + 4]) }
+
+  u32(try @unsigned(at, 4, :little))
+}
+
+pub fn Chain.le64(self, at: Int) -> u64? {
+  claim (result is not none) == (0 <= at <= @size() - 8)
+  claim if result is some(value) { value == little_endian(@contents()[at..at + 8]) }
+
+  @unsigned(at, 8, :little)
+}
 
 // Reads an unsigned integer of any width, such as a length of three bytes.
 pub inline fn Chain.unsigned(self, at: Int, width: Width, order: ByteOrder) -> u64? {

@@ -16,6 +16,17 @@ fn framed(payload: Chunk) -> Chain {
 // Returns the next message, or none if some of it has yet to arrive. A real server would also
 // refuse a length that's more than it's willing to hold.
 fn next_message(edit input: Chain) -> Chain? {
+  // A message is the bytes that its header counts, and an unfinished one is left where it is.
+  spec arrived = old input.contents()
+  claim if result is some(body) {
+    arrived.size >= 4
+      and body.size() == big_endian(arrived[..4])
+      and body.contents() + input.contents() == arrived[4..]
+  } else {
+    input.contents() == arrived
+      and (arrived.size < 4 or arrived.size < 4 + big_endian(arrived[..4]))
+  }
+
   length = Int(try input.be32(0))
   var message = try input.split_front(4 + length)
   message.advance(4) catch _ { panic("a frame has a header") }
