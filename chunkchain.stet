@@ -6,6 +6,7 @@ part copying, integers, searching
 
 import ./chunk
 import ./copier { Copier }
+import ./home
 import ./matcher { Matcher }
 import ./piece { Piece }
 import ./piece_list { PieceList }
@@ -54,7 +55,16 @@ pub fn Chain.is_empty(self) -> Bool {
 // The number of bytes that this chain keeps alive: the whole of each chunk that it refers to,
 // counted once, and the whole of each buffer that it has copied small pieces to. It can be less
 // than the size if the chain has the same bytes twice.
-pub fn Chain.retained(self) -> Size { @pieces.storage_size() }
+pub fn Chain.retained(self) -> Size {
+  claim result == home.total_size(@pieces.homes())
+  claim (result == 0) == @is_empty()
+
+  prove if not @is_empty() { home.total_size(@pieces.homes()) > 0 } by {
+    home.total_covers(@pieces.homes(), 0)
+  }
+
+  @pieces.storage_size()
+}
 
 // The number of bytes that have been copied for this chain, and for those that were joined to it.
 // A split or a slice starts with just the copies that it took to make it.

@@ -49,6 +49,7 @@ pub fn Chain.make_contiguous(edit self, count: Int) fails OutOfRange uses Random
 // This is the way to free a huge chunk that's held by a piece above the threshold.
 pub fn Chain.compact(edit self) uses Random {
   claim @contents() == old @contents()
+  claim @retained() == min(old @retained(), @size())
 
   if @retained() > @size() { @replace_front_with_copy(@size()) }
 }
@@ -56,8 +57,12 @@ pub fn Chain.compact(edit self) uses Random {
 fn Chain.replace_front_with_copy(edit self, count: Size) {
   require 0 < count <= @size()
   claim @contents() == old @contents() and @front().size >= count
+  claim if count == @size() {
+    @pieces.count() == 1 and @pieces.piece(0).storage_size() == count
+  }
 
   bytes = @copier.concatenated(@pieces, count)
   @drop_front(count)
+  prove if @size() == 0 { @pieces.count() == 0 }
   @add_front(@copier.admitted(Piece.in_buffer(bytes)))
 }

@@ -2,6 +2,7 @@
 
 import ./buffer { Buffer }
 import ./chunk { Chunk, ChunkId }
+import ./home { Home }
 
 // The bytes are those of a chunk up to some end, or all that's been written to a buffer. A buffer
 // belongs to one piece, which may grow into the room on either side of its bytes.
@@ -58,6 +59,13 @@ pub inline fn Piece.storage_size(self) -> Size {
   match @storage {
     :chunk(chunk, _) => chunk.size()
     :buffer(buffer) => buffer.capacity
+  }
+}
+
+pub spec fn Piece.home(self) -> Home {
+  match @storage {
+    :chunk(chunk, _) => :chunk(chunk.id())
+    :buffer(buffer) => :buffer(buffer.capacity)
   }
 }
 

@@ -2,6 +2,7 @@
 // first and the last are held inline. A queue for the others is only allocated once there's a
 // third.
 
+import ./home { Home }
 import ./piece { Piece }
 import ./piece_queue { PieceQueue, Place }
 
@@ -50,8 +51,12 @@ pub inline fn PieceList.last_size(self) -> Size { @last?.size() else @first_size
 
 // The total size of the storage that the pieces keep alive, with each chunk counted once.
 pub fn PieceList.storage_size(self) -> Size {
+  claim result == home.total_size(@homes())
+
   first = @first else return 0
   last = @last else return first.storage_size()
+  prove @homes() == [first.home()] + homes_in(@middle) + [last.home()]
+  proof home.total_with_first(first.home(), homes_in(@middle))
   var total = @middle?.storage_size() else 0
   if not is_counted_in(@middle, first) { total += first.storage_size() }
   shares_first_chunk = last.chunk_id() is some(id) and first.chunk_id() == id
@@ -179,6 +184,15 @@ spec fn bytes_of(end: Piece?) -> [u8] {
 
 spec fn bytes_in(middle: Box<PieceQueue>?) -> [u8] {
   if middle is some(queue) { queue.contents() } else { [] }
+}
+
+// The home of each piece, in order.
+pub spec fn PieceList.homes(self) -> [Home] {
+  range_list(0, @count()).map(index => @piece(index).home())
+}
+
+spec fn homes_in(middle: Box<PieceQueue>?) -> [Home] {
+  if middle is some(queue) { queue.homes() } else { [] }
 }
 
 pub spec fn PieceList.bytes_before(self, index: Int) -> [u8] {

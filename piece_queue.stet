@@ -2,6 +2,7 @@
 // and never copies their bytes.
 
 import ./chunk { ChunkId }
+import ./home { Home }
 import ./ledger { Ledger }
 import ./piece { Piece }
 
@@ -21,6 +22,7 @@ pub type PieceQueue {
 }
   claim @size == @contents().size
   claim are_end_to_end(@entries.items(), @front_position, @front_position + @size)
+  claim if @ledger is some(kept) { kept.agrees_with(@homes()) }
 
 // Where a byte is: the index of its piece, and its offset in that piece.
 pub data Place { index: Size, offset: Size }
@@ -40,11 +42,18 @@ pub fn PieceQueue.piece(self, index: Int) -> read Piece {
 }
 
 pub fn PieceQueue.has_chunk(self, id: ChunkId) -> Bool {
+  claim result == (@homes().count_of(:chunk(id)) > 0)
+
   if @ledger is some(kept) { kept.has_chunk(id) } else { @has_chunk_before(@count(), id) }
 }
 
 fn PieceQueue.has_chunk_before(self, end: Size, id: ChunkId) -> Bool {
+  require end <= @count()
+  claim result == (@homes()[..end].count_of(:chunk(id)) > 0)
+
   for index in 0..end {
+    invariant @homes()[..index].count_of(:chunk(id)) == 0
+
     if @piece(index).chunk_id() == id { return true }
   }
 
@@ -53,10 +62,14 @@ fn PieceQueue.has_chunk_before(self, end: Size, id: ChunkId) -> Bool {
 
 // The total size of the storage that the pieces keep alive, with each chunk counted once.
 pub fn PieceQueue.storage_size(self) -> Size {
+  claim result == home.total_size(@homes())
+
   if @ledger is some(kept) { return kept.total }
 
   var total = 0
   for index, entry in @entries {
+    invariant total == home.total_size(@homes()[..index])
+
     if entry.piece.chunk_id() is some(id) and @has_chunk_before(index, id) { continue }
     total += entry.piece.storage_size()
   }
@@ -65,14 +78,21 @@ pub fn PieceQueue.storage_size(self) -> Size {
 }
 
 // Tells the ledger of a piece that's about to be added.
-inline fn PieceQueue.record(edit self, piece: Piece) {
-  if @ledger is none and @count() >= max_unrecorded { @ledger = ledger_of(@entries) }
-  if edit @ledger is some(kept) { kept.add(piece) }
+inline fn record(edit current: Ledger?, entries: Deque<Entry>, piece: Piece) {
+  if current is none and entries.size >= max_unrecorded { current = ledger_of(entries) }
+  if edit current is some(kept) { kept.add(piece) }
 }
 
 fn ledger_of(entries: Deque<Entry>) -> Ledger {
+  claim result.agrees_with(homes_of(entries.items()))
+
   var started = Ledger()
-  for entry in entries { started.add(entry.piece) }
+  for index, entry in entries {
+    invariant started.agrees_with(homes_of(entries.items())[..index])
+
+    started.add(entry.piece)
+  }
+
   started
 }
 
@@ -122,7 +142,7 @@ pub inline fn PieceQueue.push_back(edit self, take piece: Piece) {
   claim @count() == old @count() + 1 and identical(@piece(@count() - 1), old piece)
   claim every index in 0..old @count() { identical(@piece(index), (old self).piece(index)) }
 
-  @record(piece)
+  record(edit @ledger, @entries, piece)
   position = @front_position + @size
   @size += piece.size()
   @entries.push_back(Entry { position, piece })
@@ -133,7 +153,8 @@ pub fn PieceQueue.push_front(edit self, take piece: Piece) {
   claim @count() == old @count() + 1 and identical(@piece(0), old piece)
   claim every index in 1..@count() { identical(@piece(index), (old self).piece(index - 1)) }
 
-  @record(piece)
+  proof home.total_with_first(piece.home(), @homes())
+  record(edit @ledger, @entries, piece)
   @front_position -= piece.size()
   @size += piece.size()
   @entries.push_front(Entry { position: @front_position, piece })
@@ -158,6 +179,7 @@ pub inline fn PieceQueue.pop_front(edit self) -> Piece {
   claim every index in 0..@count() { identical(@piece(index), (old self).piece(index + 1)) }
 
   Entry { piece, .. } = @entries.pop_front() else panic("a queue with bytes has a piece")
+  proof home.total_with_first(piece.home(), homes_of(@entries.items()))
   if edit @ledger is some(kept) { kept.remove(piece) }
   @front_position += piece.size()
   @size -= piece.size()
@@ -170,6 +192,10 @@ pub spec fn PieceQueue.contents(self) -> [u8] { joined(@entries.items()) }
 pub spec fn PieceQueue.bytes_before(self, index: Int) -> [u8] {
   joined(@entries.items()[..index.clamp(0, @entries.size)])
 }
+
+pub spec fn PieceQueue.homes(self) -> [Home] { homes_of(@entries.items()) }
+
+spec fn homes_of(entries: [Entry]) -> [Home] { entries.map(entry => entry.piece.home()) }
 
 spec fn joined(entries: [Entry]) -> [u8] { entries.flat_map(entry => entry.piece.bytes()) }
 
