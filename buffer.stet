@@ -3,6 +3,8 @@
 // A general copy or fill branches on its size, and the sizes of messages are too mixed for that to
 // be predicted. So the common sizes are done as a fixed number of blocks, which overlap as needed.
 
+import ./copy_log { CopyLog }
+
 // The room after the bytes is the list's spare capacity, so it's never touched until it's used.
 pub unique type Buffer { pub readonly bytes: List<u8>, pub readonly capacity: Size }
   where bytes.size <= capacity
@@ -12,10 +14,11 @@ pub fn Buffer.full(take bytes: List<u8>) -> Buffer {
   Buffer { bytes, capacity }
 }
 
-pub inline fn Buffer.copy_of(source: [u8]) -> Buffer {
+pub inline fn Buffer.copy_of(source: [u8], edit log: CopyLog) -> Buffer {
   var bytes = List<u8>()
   bytes.reserve_exact(source.size)
   bytes.extend(source)
+  log.add(source)
   Buffer { bytes, capacity: source.size }
 }
 
@@ -23,7 +26,7 @@ pub inline fn Buffer.copy_of(source: [u8]) -> Buffer {
 const block_size = 48
 
 // Makes a buffer that has `before` zeros, then a copy of source, and then room for `after` more.
-pub inline fn Buffer.with_room(before: Int, source: [u8], after: Int) -> Buffer {
+pub inline fn Buffer.with_room(before: Int, source: [u8], after: Int, edit log: CopyLog) -> Buffer {
   require before >= 0, after >= 0
 
   capacity: Size = before + source.size + after
@@ -42,20 +45,23 @@ pub inline fn Buffer.with_room(before: Int, source: [u8], after: Int) -> Buffer 
   }
 
   bytes.extend(source)
+  log.add(source)
   Buffer { bytes, capacity }
 }
 
 pub inline fn Buffer.room(self) -> Size { @capacity - @bytes.size }
 
-pub inline fn Buffer.extend(edit self, source: [u8]) {
+pub inline fn Buffer.extend(edit self, source: [u8], edit log: CopyLog) {
   require source.size <= @room()
 
   @bytes.extend(source)
+  log.add(source)
 }
 
-pub inline fn Buffer.overwrite(edit self, at: Size, source: [u8]) {
+pub inline fn Buffer.overwrite(edit self, at: Size, source: [u8], edit log: CopyLog) {
   require at + source.size <= @bytes.size
 
+  log.add(source)
   edit target = @bytes[at..at + source.size]
   if not 4 <= source.size <= 16 { return target.copy_from(source) }
   for word in 0..4 {

@@ -33,6 +33,9 @@ pub unique type Chain { pieces: PieceList, copier: Copier }
 // The chain's bytes as one flat array, in terms of which its claims are written.
 pub spec fn Chain.contents(self) -> [u8] { @pieces.contents() }
 
+// The size of each copy that's been made for the chain, and for those that were joined to it.
+pub spec fn Chain.copies(self) -> [Size] { @copier.log.sizes }
+
 pub fn Chain.new(copying: Policy = Policy {}) -> Chain {
   claim result.contents() == []
 
@@ -68,7 +71,11 @@ pub fn Chain.retained(self) -> Size {
 
 // The number of bytes that have been copied for this chain, and for those that were joined to it.
 // A split or a slice starts with just the copies that it took to make it.
-pub fn Chain.copied(self) -> Int { @copier.copied }
+pub fn Chain.copied(self) -> Int {
+  claim result == @copies().sum()
+
+  @copier.copied
+}
 
 // The number of slices that it takes to list the whole chain.
 pub fn Chain.piece_count(self) -> Size { @pieces.count() }
@@ -348,6 +355,9 @@ fn Chain.add_front(edit self, take piece: Piece) {
   proved require copier.is_admissible(@copier.policy, piece)
   claim @contents() == old piece.bytes() + old @contents()
   claim @copier.policy == old @copier.policy
+  claim if old @size() == 0 and old piece.storage_size() == old piece.size() {
+    @pieces.count() == 1 and @pieces.piece(0).storage_size() == @size()
+  }
 
   if @merges_at_front(piece.size()) {
     var next = @pieces.pop_front()

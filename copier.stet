@@ -1,21 +1,30 @@
 // Makes and counts a chain's copies. No other module calls a function that copies a piece's bytes.
 
+import ./copy_log { CopyLog }
 import ./piece { Piece }
 import ./piece_list { PieceList }
 import ./policy { Policy }
 
-pub type Copier { pub readonly policy: Policy, pub readonly copied: Int = 0 }
+pub type Copier {
+  pub readonly policy: Policy,
+  pub readonly copied: Int = 0,
+  pub readonly log: CopyLog = CopyLog(),
+}
+  claim @copied == @log.sizes.sum()
 
 pub fn Copier.new(policy: Policy) -> Copier { Copier { policy } }
 
 // Takes over the count of a chain that's been joined to this one.
-pub fn Copier.absorb(edit self, other: Copier) { @copied += other.copied }
+pub fn Copier.absorb(edit self, other: Copier) {
+  @copied += other.copied
+  @log.add_all(other.log)
+}
 
 pub inline fn Copier.copy_of(edit self, bytes: [u8]) -> Piece {
   require bytes.size > 0
 
   @copied += bytes.size
-  Piece.copy_of(bytes)
+  Piece.copy_of(bytes, edit @log)
 }
 
 // Every copy that the user didn't ask for is made here, or by prepend, append or unpin.
@@ -41,6 +50,7 @@ pub fn Copier.concatenated(edit self, pieces: PieceList, count: Size) -> List<u8
   }
 
   @copied += bytes.size
+  @log.add(bytes)
   bytes
 }
 
@@ -50,10 +60,10 @@ pub inline fn Copier.prepend(edit self, edit piece: Piece, bytes: [u8]) {
   claim piece.bytes() == bytes + old piece.bytes()
   claim if not pins_huge_storage(@policy, old piece) { not pins_huge_storage(@policy, piece) }
 
-  if piece.grow_front(bytes) {
+  if piece.grow_front(bytes, edit @log) {
     @copied += bytes.size
   } else {
-    piece.move_and_grow_front(bytes, @policy.spare_room(piece.size(), bytes.size))
+    piece.move_and_grow_front(bytes, @policy.spare_room(piece.size(), bytes.size), edit @log)
     @copied += piece.size()
   }
 }
@@ -64,10 +74,10 @@ pub inline fn Copier.append(edit self, edit piece: Piece, bytes: [u8]) {
   claim piece.bytes() == old piece.bytes() + bytes
   claim if not pins_huge_storage(@policy, old piece) { not pins_huge_storage(@policy, piece) }
 
-  if piece.grow_back(bytes) {
+  if piece.grow_back(bytes, edit @log) {
     @copied += bytes.size
   } else {
-    piece.move_and_grow_back(bytes, @policy.spare_room(piece.size(), bytes.size))
+    piece.move_and_grow_back(bytes, @policy.spare_room(piece.size(), bytes.size), edit @log)
     @copied += piece.size()
   }
 }
@@ -118,14 +128,14 @@ pub inline fn Copier.unpin(edit self, edit piece: Piece) {
 
   if @policy.is_sliver(piece.size(), piece.storage_size()) {
     @copied += piece.size()
-    piece.move_out()
+    piece.move_out(edit @log)
   }
 }
 
 // Readies a piece from outside the chain. A split would have to copy from a buffer, so only a
 // small piece may stay in one.
 pub inline fn Copier.admitted(self, take piece: Piece) -> Piece {
-  claim result.bytes() == old piece.bytes()
+  claim result.bytes() == old piece.bytes() and result.storage_size() == old piece.storage_size()
   claim is_admissible(@policy, result)
 
   if @policy.is_small(piece.size()) { piece } else { piece.frozen() }

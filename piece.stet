@@ -2,6 +2,7 @@
 
 import ./buffer { Buffer }
 import ./chunk { Chunk, ChunkId }
+import ./copy_log { CopyLog }
 import ./home { Home }
 
 // The bytes are those of a chunk up to some end, or all that's been written to a buffer. A buffer
@@ -43,11 +44,11 @@ pub fn Piece.in_buffer(take bytes: List<u8>) -> Piece {
 }
 
 // Copies bytes into a new buffer that they fill.
-pub inline fn Piece.copy_of(bytes: [u8]) -> Piece {
+pub inline fn Piece.copy_of(bytes: [u8], edit log: CopyLog) -> Piece {
   require bytes.size > 0
   claim result.bytes() == bytes
 
-  Piece { storage: :buffer(Buffer.copy_of(bytes)), length: bytes.size }
+  Piece { storage: :buffer(Buffer.copy_of(bytes, edit log)), length: bytes.size }
 }
 
 pub inline fn Piece.size(self) -> Size { @length }
@@ -92,12 +93,12 @@ pub fn Piece.drop_back(edit self, count: Size) {
 }
 
 // Copies bytes into the room before the piece. Returns false if there isn't enough.
-pub inline fn Piece.grow_front(edit self, bytes: [u8]) -> Bool {
+pub inline fn Piece.grow_front(edit self, bytes: [u8], edit log: CopyLog) -> Bool {
   claim @bytes() == if result { bytes + old @bytes() } else { old @bytes() }
 
   length = @length + bytes.size
   if edit @storage is :buffer(buffer) and length <= buffer.bytes.size {
-    buffer.overwrite(buffer.bytes.size - length, bytes)
+    buffer.overwrite(buffer.bytes.size - length, bytes, edit log)
     @length = length
     return true
   }
@@ -106,12 +107,12 @@ pub inline fn Piece.grow_front(edit self, bytes: [u8]) -> Bool {
 }
 
 // Copies bytes into the room after the piece. Returns false if there isn't enough.
-pub inline fn Piece.grow_back(edit self, bytes: [u8]) -> Bool {
+pub inline fn Piece.grow_back(edit self, bytes: [u8], edit log: CopyLog) -> Bool {
   claim @bytes() == if result { old @bytes() + bytes } else { old @bytes() }
 
   length = @length + bytes.size
   if edit @storage is :buffer(buffer) and bytes.size <= buffer.room() {
-    buffer.extend(bytes)
+    buffer.extend(bytes, edit log)
     @length = length
     return true
   }
@@ -120,25 +121,25 @@ pub inline fn Piece.grow_back(edit self, bytes: [u8]) -> Bool {
 }
 
 // Copies bytes and then the piece's own to a new buffer, which has spare room on each side.
-pub fn Piece.move_and_grow_front(edit self, bytes: [u8], spare: Size) {
+pub fn Piece.move_and_grow_front(edit self, bytes: [u8], spare: Size, edit log: CopyLog) {
   claim @bytes() == bytes + old @bytes()
 
-  var buffer = Buffer.with_room(spare + bytes.size, @bytes(), spare)
-  buffer.overwrite(spare, bytes)
+  var buffer = Buffer.with_room(spare + bytes.size, @bytes(), spare, edit log)
+  buffer.overwrite(spare, bytes, edit log)
   self = Piece { storage: :buffer(buffer), length: bytes.size + @length }
 }
 
 // Copies the piece's own bytes and then these to a new buffer, which has spare room on each side.
-pub fn Piece.move_and_grow_back(edit self, bytes: [u8], spare: Size) {
+pub fn Piece.move_and_grow_back(edit self, bytes: [u8], spare: Size, edit log: CopyLog) {
   claim @bytes() == old @bytes() + bytes
 
-  var buffer = Buffer.with_room(spare, @bytes(), bytes.size + spare)
-  buffer.extend(bytes)
+  var buffer = Buffer.with_room(spare, @bytes(), bytes.size + spare, edit log)
+  buffer.extend(bytes, edit log)
   self = Piece { storage: :buffer(buffer), length: @length + bytes.size }
 }
 
 // Copies the piece's bytes to a new buffer that they fill.
-pub fn Piece.move_out(edit self) { self = Piece.copy_of(@bytes()) }
+pub fn Piece.move_out(edit self, edit log: CopyLog) { self = Piece.copy_of(@bytes(), edit log) }
 
 // Returns another piece that refers to some of these bytes, or none if they're in a buffer.
 pub inline fn Piece.shared_part(self, start: Size, end: Size) -> Piece? {
