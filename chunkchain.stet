@@ -29,6 +29,18 @@ OutOfRange is Shown {
 // To get a second chain with the same bytes, use `slice`.
 pub unique type Chain { pieces: PieceList, copier: Copier }
   claim follows_policy(@pieces, @copier.policy)
+  claim every method { @copier.policy == old @copier.policy }
+  // Only the calls that ask for a copy make a large one. A join just takes over the other chain's.
+  claim every method except [
+    append_copy,
+    prepend_copy,
+    to_list,
+    make_contiguous,
+    compact,
+    replace_front_with_copy,
+    append_chain,
+    prepend_chain,
+  ] { @large_copies() == old @large_copies() }
 
 // The chain's bytes as one flat array, in terms of which its claims are written.
 pub spec fn Chain.contents(self) -> [u8] { @pieces.contents() }
@@ -36,8 +48,14 @@ pub spec fn Chain.contents(self) -> [u8] { @pieces.contents() }
 // The size of each copy that's been made for the chain, and for those that were joined to it.
 pub spec fn Chain.copies(self) -> [Size] { @copier.log.sizes }
 
+pub spec fn Chain.threshold(self) -> Int { @copier.policy.copy_threshold }
+
+// The number of those copies that were of more bytes than the threshold.
+pub spec fn Chain.large_copies(self) -> Int { @copier.large_copies() }
+
 pub fn Chain.new(copying: Policy = Policy {}) -> Chain {
-  claim result.contents() == []
+  claim result.contents() == [] and result.copies() == []
+  claim result.threshold() == copying.copy_threshold
 
   Chain { pieces: PieceList(), copier: Copier(copying) }
 }
@@ -83,7 +101,8 @@ pub fn Chain.piece_count(self) -> Size { @pieces.count() }
 // Adds a chunk at the back, by reference.
 pub fn Chain.append(edit self, added: Chunk) {
   claim @contents() == old @contents() + added.bytes()
-  claim if added.size() > @copier.policy.copy_threshold { @copied() == old @copied() }
+  claim 0 <= @copied() - old @copied() <= @threshold()
+  claim if added.size() > @threshold() { @copied() == old @copied() }
 
   if added.size() > 0 { @add_back(Piece.whole(added)) }
 }
@@ -91,7 +110,8 @@ pub fn Chain.append(edit self, added: Chunk) {
 // Adds a chunk at the front, by reference.
 pub fn Chain.prepend(edit self, added: Chunk) {
   claim @contents() == added.bytes() + old @contents()
-  claim if added.size() > @copier.policy.copy_threshold { @copied() == old @copied() }
+  claim 0 <= @copied() - old @copied() <= @threshold()
+  claim if added.size() > @threshold() { @copied() == old @copied() }
 
   if added.size() > 0 { @add_front(Piece.whole(added)) }
 }
@@ -99,6 +119,10 @@ pub fn Chain.prepend(edit self, added: Chunk) {
 // Moves another chain's bytes to the back of this one.
 pub inline fn Chain.append_chain(edit self, take other: Chain) uses Random {
   claim @contents() == old @contents() + old other.contents()
+  claim @large_copies() == old @large_copies() + (old other.copier.log).count_above(@threshold())
+  claim 0
+    <= @copied() - old @copied() - old other.copied()
+    <= 2 * old other.piece_count() * @threshold()
 
   Chain { pieces, copier: other_copier } = take other
   @copier.absorb(other_copier)
@@ -111,9 +135,14 @@ pub inline fn Chain.append_chain(edit self, take other: Chain) uses Random {
 
 fn Chain.append_pieces(edit self, take added: PieceList) {
   claim @contents() == old @contents() + old added.contents()
+  claim 0 <= @copied() - old @copied() <= 2 * old added.count() * @threshold()
 
   while added.size > 0 {
     invariant @contents() + added.contents() == old @contents() + old added.contents()
+    invariant @large_copies() == old @large_copies()
+    invariant 0
+      <= @copied() - old @copied()
+      <= 2 * (old added.count() - added.count()) * @threshold()
     decreases added.size
 
     @add_back(@copier.admitted(added.pop_front()))
@@ -123,13 +152,29 @@ fn Chain.append_pieces(edit self, take added: PieceList) {
 // Moves another chain's bytes to the front of this one.
 pub fn Chain.prepend_chain(edit self, take other: Chain) uses Random {
   claim @contents() == old other.contents() + old @contents()
+  claim @large_copies() == old @large_copies() + (old other.copier.log).count_above(@threshold())
+  claim 0
+    <= @copied() - old @copied() - old other.copied()
+    <= 2 * old other.piece_count() * @threshold()
 
-  @copier.absorb(other.copier)
-  while not other.is_empty() {
-    invariant other.contents() + @contents() == old other.contents() + old @contents()
-    decreases other.size()
+  Chain { pieces, copier: other_copier } = take other
+  @copier.absorb(other_copier)
+  @prepend_pieces(pieces)
+}
 
-    @add_front(@copier.admitted(other.pieces.pop_back()))
+fn Chain.prepend_pieces(edit self, take added: PieceList) {
+  claim @contents() == old added.contents() + old @contents()
+  claim 0 <= @copied() - old @copied() <= 2 * old added.count() * @threshold()
+
+  while added.size > 0 {
+    invariant added.contents() + @contents() == old added.contents() + old @contents()
+    invariant @large_copies() == old @large_copies()
+    invariant 0
+      <= @copied() - old @copied()
+      <= 2 * (old added.count() - added.count()) * @threshold()
+    decreases added.size
+
+    @add_front(@copier.admitted(added.pop_back()))
   }
 }
 
@@ -170,6 +215,7 @@ pub fn Chain.slices(self, max_count: Size, max_bytes: Size? = none) -> List<[u8]
 pub fn Chain.advance(edit self, count: Int) fails OutOfRange {
   claim succeeds == (0 <= count <= old @size())
   claim if succeeds { @contents() == (old @contents())[count..] } else { identical(self, old self) }
+  claim 0 <= @copied() - old @copied() <= @limit_for(@front().size)
 
   if not 0 <= count <= @size() { fail OutOfRange { count, size: @size() } }
   @drop_front(count)
@@ -178,10 +224,12 @@ pub fn Chain.advance(edit self, count: Int) fails OutOfRange {
 fn Chain.drop_front(edit self, count: Size) {
   require count <= @size()
   claim @contents() == (old @contents())[count..]
+  claim 0 <= @copied() - old @copied() <= @limit_for(@pieces.first_size())
 
   var left = count
   while left > 0 {
     invariant 0 <= left <= count and @contents() == (old @contents())[count - left..]
+    invariant identical(@copier, old @copier)
     decreases left
 
     size = @pieces.first_size()
@@ -194,6 +242,8 @@ fn Chain.drop_front(edit self, count: Size) {
 // Drops some of the first piece. If what's left is small, it may have to be merged or copied out.
 inline fn Chain.trim_first(edit self, count: Size) {
   require count < @pieces.first_size()
+  claim @contents() == (old @contents())[count..]
+  claim 0 <= @copied() - old @copied() <= @limit_for(@pieces.first_size())
 
   if @copier.policy.is_small(@pieces.first_size() - count) { return @trim_first_to_small(count) }
   @pieces.edit_first((edit first) => first.drop_front(count))
@@ -201,6 +251,8 @@ inline fn Chain.trim_first(edit self, count: Size) {
 
 fn Chain.trim_first_to_small(edit self, count: Size) {
   require count < @pieces.first_size()
+  claim @contents() == (old @contents())[count..]
+  claim 0 <= @copied() - old @copied() <= @limit_for(@pieces.first_size())
 
   var piece = @pieces.pop_front()
   piece.drop_front(count)
@@ -210,6 +262,7 @@ fn Chain.trim_first_to_small(edit self, count: Size) {
 // Drops the last count bytes.
 pub fn Chain.drop_back(edit self, count: Int) fails OutOfRange {
   claim succeeds == (0 <= count <= old @size())
+  claim 0 <= @copied() - old @copied() <= @limit_for(@pieces.last_size())
   claim if succeeds {
     @contents() == (old @contents())[..old @size() - count]
   } else {
@@ -221,22 +274,33 @@ pub fn Chain.drop_back(edit self, count: Int) fails OutOfRange {
   var left = count
   while left > 0 {
     invariant 0 <= left <= count and @contents() == (old @contents())[..old @size() - count + left]
+    invariant identical(@copier, old @copier)
     decreases left
 
-    var piece = @pieces.pop_back()
-    if piece.size() > left {
-      piece.drop_back(left)
-      @add_back(piece)
-      return
-    }
-
-    left -= piece.size()
+    size = @pieces.last_size()
+    if left < size { return @trim_last(left) }
+    _ = @pieces.pop_back()
+    left -= size
   }
+}
+
+fn Chain.trim_last(edit self, count: Size) {
+  require count < @pieces.last_size()
+  claim @contents() == (old @contents())[..old @size() - count]
+  claim 0 <= @copied() - old @copied() <= @limit_for(@pieces.last_size())
+
+  var piece = @pieces.pop_back()
+  prove copier.is_admissible(@copier.policy, piece)
+    and not copier.pins_huge_storage(@copier.policy, piece)
+  piece.drop_back(count)
+  @add_back(piece)
 }
 
 // Removes the first count bytes and returns them, or returns none if there aren't that many.
 pub inline fn Chain.split_front(edit self, count: Int) -> Chain? {
   claim (result is not none) == (0 <= count <= old @size())
+  claim 0 <= @copied() - old @copied() <= @limit_for(@front().size)
+  claim if result is some(front) { front.is_cut_from(self, shared_pieces: 1) }
   claim if result is some(front) {
     front.size() == count and front.contents() + @contents() == old @contents()
   } else {
@@ -257,18 +321,25 @@ pub inline fn Chain.split_front(edit self, count: Int) -> Chain? {
 fn Chain.split_off_pieces(edit self, count: Size) -> Chain {
   require count <= @size()
   claim result.size() == count and result.contents() + @contents() == old @contents()
+  claim 0 <= @copied() - old @copied() <= @limit_for(@pieces.first_size())
+  claim result.is_cut_from(self, shared_pieces: 1)
 
   var front = Chain(@copier.policy)
   while front.size() < count {
     invariant front.size() <= count and front.contents() + @contents() == old @contents()
+    invariant identical(@copier, old @copier) and front.is_cut_from(self, shared_pieces: 0)
+
+    // Pieces that were neighbors are too large to merge.
+    invariant @size() == 0 or not front.merges_at_back(@pieces.first_size())
     decreases count - front.size()
 
     wanted = count - front.size()
     if @pieces.first_size() <= wanted {
       front.add_back(@pieces.pop_front())
     } else {
-      front.add_back(front.copier.part(@pieces.piece(0), 0, wanted))
+      front.add_part(@pieces.piece(0), 0, wanted)
       @trim_first(wanted)
+      break
     }
   }
 
@@ -278,6 +349,8 @@ fn Chain.split_off_pieces(edit self, count: Size) -> Chain {
 // Removes the last count bytes and returns them, or returns none if there aren't that many.
 pub fn Chain.split_back(edit self, count: Int) -> Chain? {
   claim (result is not none) == (0 <= count <= old @size())
+  claim 0 <= @copied() - old @copied() <= @limit_for(@pieces.last_size())
+  claim if result is some(back) { back.is_cut_from(self, shared_pieces: 1) }
   claim if result is some(back) {
     back.size() == count and @contents() + back.contents() == old @contents()
   } else {
@@ -290,16 +363,18 @@ pub fn Chain.split_back(edit self, count: Int) -> Chain? {
   while back.size() < count {
     // Bytes only move from one chain to the other.
     invariant back.size() <= count and @contents() + back.contents() == old @contents()
+    invariant identical(@copier, old @copier) and back.is_cut_from(self, shared_pieces: 0)
+    invariant @size() == 0 or not back.merges_at_front(@pieces.last_size())
     decreases count - back.size()
 
     wanted = count - back.size()
-    var piece = @pieces.pop_back()
-    if piece.size() <= wanted {
-      back.add_front(piece)
+    if @pieces.last_size() <= wanted {
+      back.add_front(@pieces.pop_back())
     } else {
-      back.add_front(back.copier.part(piece, piece.size() - wanted, piece.size()))
-      piece.drop_back(wanted)
-      @add_back(piece)
+      last = @pieces.piece(@pieces.count() - 1)
+      back.add_front(back.copier.part(last, last.size() - wanted, last.size()))
+      @trim_last(wanted)
+      break
     }
   }
 
@@ -310,6 +385,7 @@ pub fn Chain.split_back(edit self, count: Int) -> Chain? {
 pub fn Chain.slice(self, start: Int, end: Int) -> Chain? {
   claim (result is not none) == (0 <= start <= end <= @size())
   claim if result is some(part) { part.contents() == @contents()[start..end] }
+  claim if result is some(part) { part.is_cut_from(self, shared_pieces: @piece_count()) }
 
   if not 0 <= start <= end <= @size() { return none }
 
@@ -321,16 +397,29 @@ pub fn Chain.slice(self, start: Int, end: Int) -> Chain? {
     invariant part.contents()
       == @contents()[start..min(end, max(start, @pieces.bytes_before(index).size))]
     invariant index == first.index or start < @pieces.bytes_before(index).size
+    invariant part.is_cut_from(self, shared_pieces: index - first.index)
 
     proof piece_list.piece_is_in_place(@pieces, index)
     wanted = end - start - part.size()
     if wanted == 0 { break }
     piece = @pieces.piece(index)
     offset = if index == first.index { first.offset } else { 0 }
-    part.add_back(part.copier.part(piece, offset, min(offset + wanted, piece.size())))
+    part.add_part(piece, offset, min(offset + wanted, piece.size()))
   }
 
   part
+}
+
+// Adds some of another chain's piece at the back.
+inline fn Chain.add_part(edit self, piece: Piece, start: Size, end: Size) {
+  require start < end <= piece.size()
+  proved require copier.is_admissible(@copier.policy, piece)
+  claim @contents() == old @contents() + piece.bytes()[start..end]
+  claim 0
+    <= @copied() - old @copied()
+    <= (if end - start <= @threshold() { 2 * @threshold() } else { 0 })
+
+  @add_back(@copier.part(piece, start, end))
 }
 
 // Every piece that's new or has been trimmed goes in by add_back or add_front, so the policy holds
@@ -338,7 +427,11 @@ pub fn Chain.slice(self, start: Int, end: Int) -> Chain? {
 fn Chain.add_back(edit self, take piece: Piece) {
   proved require copier.is_admissible(@copier.policy, piece)
   claim @contents() == old @contents() + old piece.bytes()
-  claim @copier.policy == old @copier.policy
+  claim @pieces.last_size() >= old piece.size()
+  claim 0 <= @copied() - old @copied() <= @limit_for_adding(old piece, @pieces.last_size())
+  claim @copied() == old @copied()
+    or old @merges_at_back(piece.size())
+    or copier.pins_huge_storage(@copier.policy, old piece)
 
   if @merges_at_back(piece.size()) {
     @pieces.edit_last((edit last) => {
@@ -354,7 +447,11 @@ fn Chain.add_back(edit self, take piece: Piece) {
 fn Chain.add_front(edit self, take piece: Piece) {
   proved require copier.is_admissible(@copier.policy, piece)
   claim @contents() == old piece.bytes() + old @contents()
-  claim @copier.policy == old @copier.policy
+  claim @pieces.first_size() >= old piece.size()
+  claim 0 <= @copied() - old @copied() <= @limit_for_adding(old piece, @pieces.first_size())
+  claim @copied() == old @copied()
+    or old @merges_at_front(piece.size())
+    or copier.pins_huge_storage(@copier.policy, old piece)
   claim if old @size() == 0 and old piece.storage_size() == old piece.size() {
     @pieces.count() == 1 and @pieces.piece(0).storage_size() == @size()
   }
@@ -374,6 +471,26 @@ fn Chain.merges_at_back(self, size: Size) -> Bool {
 
 fn Chain.merges_at_front(self, size: Size) -> Bool {
   @size() > 0 and @copier.policy.should_merge(size, @pieces.first_size())
+}
+
+// The most that's copied unasked to make a piece of this size.
+pub spec fn Chain.limit_for(self, size: Int) -> Int {
+  if size <= @threshold() { size } else { 0 }
+}
+
+// A buffer from a chain with a higher threshold may be huge here. Then a neighbor can be merged
+// into it, and both be copied out.
+spec fn Chain.limit_for_adding(self, piece: Piece, merged_size: Int) -> Int {
+  limit = @limit_for(merged_size)
+  if copier.is_huge_buffer(@copier.policy, piece) { 2 * limit } else { limit }
+}
+
+// A split or a slice has its source's policy. It's made without a large copy, and each piece that
+// it shares with its source costs at most a small copy and a merge.
+pub spec fn Chain.is_cut_from(self, source: Chain, shared_pieces: Int) -> Bool {
+  @copier.policy == source.copier.policy
+    and @large_copies() == 0
+    and 0 <= @copier.copied <= 2 * shared_pieces * @threshold()
 }
 
 // No two neighbors would fit in the threshold together. Each piece above the threshold is shared,

@@ -11,6 +11,12 @@ pub type Copier {
   pub readonly log: CopyLog = CopyLog(),
 }
   claim @copied == @log.sizes.sum()
+  claim every method except [absorb, copy_of, concatenated] {
+    @large_copies() == old @large_copies()
+  }
+
+// The number of copies that were of more bytes than the threshold.
+pub spec fn Copier.large_copies(self) -> Int { @log.count_above(@policy.copy_threshold) }
 
 pub fn Copier.new(policy: Policy) -> Copier { Copier { policy } }
 
@@ -86,6 +92,10 @@ pub inline fn Copier.append(edit self, edit piece: Piece, bytes: [u8]) {
 pub inline fn Copier.merge(edit self, edit first: Piece, edit second: Piece) {
   proved require first.size() + second.size() <= @policy.copy_threshold
   claim first.bytes() == old first.bytes() + old second.bytes()
+  claim 0 <= @copied - old @copied <= first.size()
+  claim if pins_huge_storage(@policy, first) {
+    is_huge_buffer(@policy, old first) or is_huge_buffer(@policy, old second)
+  }
 
   if first.size() >= second.size() {
     @append(edit first, second.bytes())
@@ -102,6 +112,8 @@ pub fn Copier.part(edit self, piece: Piece, start: Size, end: Size) -> Piece {
   claim result.bytes() == piece.bytes()[start..end]
   claim is_admissible(@policy, result)
   claim if piece.size() > @policy.copy_threshold { @copied == old @copied }
+  claim @copied == old @copied + (if piece.chunk_id() is none { end - start } else { 0 })
+  claim result.chunk_id() == piece.chunk_id() and not is_huge_buffer(@policy, result)
 
   piece.shared_part(start, end) else @copy_small(piece.bytes()[start..end])
 }
@@ -122,6 +134,8 @@ pub inline fn Copier.unpinned_part(edit self, piece: Piece, start: Size, end: Si
 pub inline fn Copier.unpin(edit self, edit piece: Piece) {
   claim piece.bytes() == old piece.bytes()
   claim not pins_huge_storage(@policy, piece)
+  claim @copied
+    == old @copied + (if pins_huge_storage(@policy, old piece) { piece.size() } else { 0 })
   claim if old piece.size() > @policy.copy_threshold {
     identical(piece, old piece) and @copied == old @copied
   }
@@ -149,4 +163,8 @@ pub spec fn is_admissible(policy: Policy, piece: Piece) -> Bool {
 pub spec fn pins_huge_storage(policy: Policy, piece: Piece) -> Bool {
   piece.size() <= policy.copy_threshold
     and piece.storage_size() >= policy.huge_ratio * policy.copy_threshold
+}
+
+pub spec fn is_huge_buffer(policy: Policy, piece: Piece) -> Bool {
+  piece.chunk_id() is none and pins_huge_storage(policy, piece)
 }

@@ -11,3 +11,7 @@ pub inline fn CopyLog.add(edit self, copied: [u8]) { @sizes = proof_only(@sizes 
 pub inline fn CopyLog.add_all(edit self, other: CopyLog) {
   @sizes = proof_only(@sizes + other.sizes)
 }
+
+pub spec fn CopyLog.count_above(self, threshold: Int) -> Int {
+  @sizes.count(size => size > threshold)
+}

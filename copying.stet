@@ -5,6 +5,7 @@ part of chunkchain
 // Adds a copy of some bytes at the back. For a few bytes, that's faster than making a Chunk.
 pub fn Chain.append_copy(edit self, bytes: [u8]) uses Random {
   claim @contents() == old @contents() + bytes
+  claim bytes.size <= @copied() - old @copied() <= max(bytes.size, @threshold())
 
   if bytes.is_empty() { return }
   if @merges_at_back(bytes.size) {
@@ -18,6 +19,7 @@ pub fn Chain.append_copy(edit self, bytes: [u8]) uses Random {
 // Adds a copy of some bytes at the front, such as a header.
 pub fn Chain.prepend_copy(edit self, bytes: [u8]) uses Random {
   claim @contents() == bytes + old @contents()
+  claim bytes.size <= @copied() - old @copied() <= max(bytes.size, @threshold())
 
   if bytes.is_empty() { return }
   if @merges_at_front(bytes.size) {
@@ -31,6 +33,7 @@ pub fn Chain.prepend_copy(edit self, bytes: [u8]) uses Random {
 // Returns a copy of all the bytes. It edits the chain only to count them.
 pub fn Chain.to_list(edit self) -> List<u8> {
   claim result == @contents() and @contents() == old @contents()
+  claim @copied() == old @copied() + @size()
 
   @copier.concatenated(@pieces, @size())
 }
@@ -40,6 +43,11 @@ pub fn Chain.make_contiguous(edit self, count: Int) fails OutOfRange uses Random
   claim succeeds == (0 <= count <= old @size())
   claim @contents() == old @contents()
   claim if succeeds { @front().size >= count } else { identical(self, old self) }
+  claim if succeeds and old @front().size < count {
+    count <= @copied() - old @copied() <= count + 2 * @threshold()
+  } else {
+    identical(self, old self)
+  }
 
   if not 0 <= count <= @size() { fail OutOfRange { count, size: @size() } }
   if @front().size < count { @replace_front_with_copy(count) }
@@ -50,6 +58,7 @@ pub fn Chain.make_contiguous(edit self, count: Int) fails OutOfRange uses Random
 pub fn Chain.compact(edit self) uses Random {
   claim @contents() == old @contents()
   claim @retained() == min(old @retained(), @size())
+  claim @copied() == old @copied() + (if old @retained() > @size() { @size() } else { 0 })
 
   if @retained() > @size() { @replace_front_with_copy(@size()) }
 }
@@ -57,6 +66,9 @@ pub fn Chain.compact(edit self) uses Random {
 fn Chain.replace_front_with_copy(edit self, count: Size) {
   require 0 < count <= @size()
   claim @contents() == old @contents() and @front().size >= count
+  claim count
+    <= @copied() - old @copied()
+    <= count + (if count < @size() { 2 * @threshold() } else { 0 })
   claim if count == @size() {
     @pieces.count() == 1 and @pieces.piece(0).storage_size() == count
   }

@@ -93,3 +93,11 @@ test "cutting into a merged piece copies the part that's taken, and counts it th
   expect shown(back) == "ef" and back.copied() == 2
   expect shown(chain) == "abcd" and chain.copied() == 6
 }
+
+test "a joined buffer that's huge under its new policy is merged into, and then copied out" {
+  var chain = chain_of(["a"], copy_threshold: 3)
+  var roomy = chain_of(["x".repeat(100), "bc"], copy_threshold: 1000)
+  roomy.advance(100)
+  chain.append_chain(roomy)
+  expect shown(chain) == "abc" and chain.retained() == 3 and chain.copied() == 102 + 1 + 3
+}
