@@ -4,6 +4,7 @@
 // be predicted. So the common sizes are done as a fixed number of blocks, which overlap as needed.
 
 import ./copy_log { CopyLog }
+import ./limits { checked_size }
 
 // The room after the bytes is the list's spare capacity, so it's never touched until it's used.
 pub unique type Buffer { pub readonly bytes: List<u8>, pub readonly capacity: Size }
@@ -29,7 +30,7 @@ const block_size = 48
 pub inline fn Buffer.with_room(before: Int, source: [u8], after: Int, edit log: CopyLog) -> Buffer {
   require before >= 0, after >= 0
 
-  capacity: Size = before + source.size + after
+  capacity = checked_size(before + source.size + after)
   var bytes = List<u8>()
   bytes.reserve_exact(capacity)
   if capacity >= block_size and before <= 3 * block_size {

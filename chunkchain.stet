@@ -2,6 +2,10 @@
 
 pub module
 
+must be proved
+must only panic explicitly
+must terminate
+
 part copying, integers, searching
 
 import ./chunk
@@ -277,10 +281,8 @@ pub fn Chain.drop_back(edit self, count: Int) fails OutOfRange {
     invariant identical(@copier, old @copier)
     decreases left
 
-    size = @pieces.last_size()
-    if left < size { return @trim_last(left) }
-    _ = @pieces.pop_back()
-    left -= size
+    if left < @pieces.last_size() { return @trim_last(left) }
+    left -= @pieces.pop_back().size()
   }
 }
 
@@ -331,7 +333,7 @@ fn Chain.split_off_pieces(edit self, count: Size) -> Chain {
 
     // Pieces that were neighbors are too large to merge.
     invariant @size() == 0 or not front.merges_at_back(@pieces.first_size())
-    decreases count - front.size()
+    decreases @size()
 
     wanted = count - front.size()
     if @pieces.first_size() <= wanted {
@@ -365,7 +367,7 @@ pub fn Chain.split_back(edit self, count: Int) -> Chain? {
     invariant back.size() <= count and @contents() + back.contents() == old @contents()
     invariant identical(@copier, old @copier) and back.is_cut_from(self, shared_pieces: 0)
     invariant @size() == 0 or not back.merges_at_front(@pieces.last_size())
-    decreases count - back.size()
+    decreases @size()
 
     wanted = count - back.size()
     if @pieces.last_size() <= wanted {

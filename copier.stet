@@ -1,6 +1,7 @@
 // Makes and counts a chain's copies. No other module calls a function that copies a piece's bytes.
 
 import ./copy_log { CopyLog }
+import ./limits { running_sum }
 import ./piece { Piece }
 import ./piece_list { PieceList }
 import ./policy { Policy }
@@ -22,14 +23,14 @@ pub fn Copier.new(policy: Policy) -> Copier { Copier { policy } }
 
 // Takes over the count of a chain that's been joined to this one.
 pub fn Copier.absorb(edit self, other: Copier) {
-  @copied += other.copied
+  @copied = running_sum(@copied, other.copied)
   @log.add_all(other.log)
 }
 
 pub inline fn Copier.copy_of(edit self, bytes: [u8]) -> Piece {
   require bytes.size > 0
 
-  @copied += bytes.size
+  @copied = running_sum(@copied, bytes.size)
   Piece.copy_of(bytes, edit @log)
 }
 
@@ -55,7 +56,7 @@ pub fn Copier.concatenated(edit self, pieces: PieceList, count: Size) -> List<u8
     bytes.extend(pieces.piece(index).bytes().first_items(count - bytes.size))
   }
 
-  @copied += bytes.size
+  @copied = running_sum(@copied, bytes.size)
   @log.add(bytes)
   bytes
 }
@@ -67,10 +68,10 @@ pub inline fn Copier.prepend(edit self, edit piece: Piece, bytes: [u8]) {
   claim if not pins_huge_storage(@policy, old piece) { not pins_huge_storage(@policy, piece) }
 
   if piece.grow_front(bytes, edit @log) {
-    @copied += bytes.size
+    @copied = running_sum(@copied, bytes.size)
   } else {
     piece.move_and_grow_front(bytes, @policy.spare_room(piece.size(), bytes.size), edit @log)
-    @copied += piece.size()
+    @copied = running_sum(@copied, piece.size())
   }
 }
 
@@ -81,10 +82,10 @@ pub inline fn Copier.append(edit self, edit piece: Piece, bytes: [u8]) {
   claim if not pins_huge_storage(@policy, old piece) { not pins_huge_storage(@policy, piece) }
 
   if piece.grow_back(bytes, edit @log) {
-    @copied += bytes.size
+    @copied = running_sum(@copied, bytes.size)
   } else {
     piece.move_and_grow_back(bytes, @policy.spare_room(piece.size(), bytes.size), edit @log)
-    @copied += piece.size()
+    @copied = running_sum(@copied, piece.size())
   }
 }
 
@@ -141,7 +142,7 @@ pub inline fn Copier.unpin(edit self, edit piece: Piece) {
   }
 
   if @policy.is_sliver(piece.size(), piece.storage_size()) {
-    @copied += piece.size()
+    @copied = running_sum(@copied, piece.size())
     piece.move_out(edit @log)
   }
 }

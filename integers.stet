@@ -109,6 +109,7 @@ fn load_word(pieces: PieceList, at: Int, width: Width) -> u64 {
   var gathered = [u8(0); 8], index = place.index, offset = place.offset
   for k in 0..width {
     invariant pieces.bytes_before(index).size + offset == at + k
+    invariant 0 <= index < pieces.count() and 0 <= offset <= pieces.piece(index).size()
     invariant every j in 0..k { gathered[j] == pieces.contents()[at + j] }
 
     proof piece_list.piece_is_in_place(pieces, index)

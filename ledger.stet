@@ -2,6 +2,7 @@
 
 import ./chunk { ChunkId }
 import ./home { Home }
+import ./limits { checked_size }
 import ./piece { Piece }
 
 // `chunks` has the number of pieces that refer to each chunk.
@@ -15,6 +16,10 @@ pub spec fn Ledger.agrees_with(self, homes: [Home]) -> Bool {
 }
 
 spec fn Ledger.pieces_in(self, id: ChunkId) -> Int { @chunks.get(id) else 0 }
+
+pub spec fn Ledger.holds(self, held: Home) -> Bool {
+  @total >= home.size_beyond([], held) and (held is not :chunk(id) or @pieces_in(id) > 0)
+}
 
 // Whether the ledger is `smaller` with one more piece.
 pub spec fn Ledger.exceeds(self, smaller: Ledger, piece: Piece) -> Bool {
@@ -40,10 +45,15 @@ pub fn Ledger.has_chunk(self, id: ChunkId) -> Bool {
 pub inline fn Ledger.add(edit self, piece: Piece) {
   claim @exceeds(old self, piece)
 
-  if piece.chunk_id() is some(id) { @add_chunk(id) } else { @total += piece.storage_size() }
+  if piece.chunk_id() is some(id) {
+    @add_chunk(id)
+  } else {
+    @total = checked_size(@total + piece.storage_size())
+  }
 }
 
 pub inline fn Ledger.remove(edit self, piece: Piece) {
+  proved require @holds(piece.home())
   claim (old self).exceeds(self, piece)
 
   if piece.chunk_id() is some(id) { @remove_chunk(id) } else { @total -= piece.storage_size() }
@@ -51,11 +61,13 @@ pub inline fn Ledger.remove(edit self, piece: Piece) {
 
 fn Ledger.add_chunk(edit self, id: ChunkId) {
   edit pieces = @chunks.get_or_insert(id, 0)
-  if pieces == 0 { @total += id.size }
-  pieces += 1
+  if pieces == 0 { @total = checked_size(@total + id.size) }
+  pieces = checked_size(pieces + 1)
 }
 
 fn Ledger.remove_chunk(edit self, id: ChunkId) {
+  proved require @holds(:chunk(id))
+
   edit pieces = @chunks.get(id) else panic("a piece is added before it's removed")
   pieces -= 1
   if pieces > 0 { return }

@@ -110,7 +110,8 @@ fn fallbacks_of(needle: [u8]) -> List<Size> {
 
 // Returns how much of the needle is matched after one more byte.
 fn extended(needle: [u8], fallbacks: [Size], matched: Size, byte: u8) -> Size {
-  proved require matched < needle.size and are_fallbacks(fallbacks, needle, matched)
+  require matched < needle.size
+  proved require are_fallbacks(fallbacks, needle, matched)
   claim is_next_overlap(needle, matched, byte, result)
 
   var kept = matched

@@ -3,6 +3,7 @@
 // third.
 
 import ./home { Home }
+import ./limits { checked_size }
 import ./piece { Piece }
 import ./piece_queue { PieceQueue, Place }
 
@@ -57,10 +58,13 @@ pub fn PieceList.storage_size(self) -> Size {
   last = @last else return first.storage_size()
   prove @homes() == [first.home()] + homes_in(@middle) + [last.home()]
   proof home.total_with_first(first.home(), homes_in(@middle))
-  var total = @middle?.storage_size() else 0
-  if not is_counted_in(@middle, first) { total += first.storage_size() }
+  var total: Size = @middle?.storage_size() else 0
+  if not is_counted_in(@middle, first) { total = checked_size(total + first.storage_size()) }
   shares_first_chunk = last.chunk_id() is some(id) and first.chunk_id() == id
-  if not shares_first_chunk and not is_counted_in(@middle, last) { total += last.storage_size() }
+  if not shares_first_chunk and not is_counted_in(@middle, last) {
+    total = checked_size(total + last.storage_size())
+  }
+
   total
 }
 
@@ -91,7 +95,7 @@ pub inline fn PieceList.push_back(edit self, take piece: Piece) {
   claim @count() == old @count() + 1 and identical(@piece(@count() - 1), old piece)
   claim every index in 0..old @count() { identical(@piece(index), (old self).piece(index)) }
 
-  @size += piece.size()
+  @size = checked_size(@size + piece.size())
   if @first is none {
     @first = piece
   } else if replace(edit @last, piece) is some(previous) {
@@ -104,7 +108,7 @@ pub inline fn PieceList.push_front(edit self, take piece: Piece) {
   claim @count() == old @count() + 1 and identical(@piece(0), old piece)
   claim every index in 1..@count() { identical(@piece(index), (old self).piece(index - 1)) }
 
-  @size += piece.size()
+  @size = checked_size(@size + piece.size())
   next = replace(edit @first, piece) else return
   if @last is none { @last = next } else { queue_in(edit @middle).push_front(next) }
 }
@@ -117,7 +121,7 @@ inline fn queue_in(edit middle: Box<PieceQueue>?) -> edit PieceQueue {
 
 pub fn PieceList.pop_back(edit self) -> Piece {
   require @size > 0
-  claim @contents() + result.bytes() == old @contents()
+  claim @contents() + result.bytes() == old @contents() and @size == old @size - result.size()
   claim @count() == old @count() - 1 and identical(result, (old self).piece(@count()))
   claim every index in 0..@count() { identical(@piece(index), (old self).piece(index)) }
 
@@ -159,7 +163,7 @@ pub inline fn PieceList.edit_first(edit self, change: fn(edit Piece)) {
   edit first = @first else panic("a list with bytes has a piece")
   others = @size - first.size()
   change(edit first)
-  @size = others + first.size()
+  @size = checked_size(others + first.size())
 }
 
 // Changes the last piece where it is.
@@ -170,7 +174,7 @@ pub inline fn PieceList.edit_last(edit self, change: fn(edit Piece)) {
   edit last = end else panic("a list with bytes has a piece")
   others = @size - last.size()
   change(edit last)
-  @size = others + last.size()
+  @size = checked_size(others + last.size())
 }
 
 // All the bytes, as one flat array.

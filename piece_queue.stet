@@ -4,6 +4,7 @@
 import ./chunk { ChunkId }
 import ./home { Home }
 import ./ledger { Ledger }
+import ./limits { checked_size, running_sum }
 import ./piece { Piece }
 
 // Up to this many pieces are quicker to look through, when they're counted, than to keep track of.
@@ -19,7 +20,7 @@ pub type PieceQueue {
   // It's started when the queue first grows past max_unrecorded, and then has every piece.
   ledger: Ledger? = none,
   pub readonly size: Size = 0,
-}
+} where front_position + size <= Int.max_value()
   claim @size == @contents().size
   claim are_end_to_end(@entries.items(), @front_position, @front_position + @size)
   claim if @ledger is some(kept) { kept.agrees_with(@homes()) }
@@ -66,12 +67,12 @@ pub fn PieceQueue.storage_size(self) -> Size {
 
   if @ledger is some(kept) { return kept.total }
 
-  var total = 0
+  var total: Size = 0
   for index, entry in @entries {
     invariant total == home.total_size(@homes()[..index])
 
     if entry.piece.chunk_id() is some(id) and @has_chunk_before(index, id) { continue }
-    total += entry.piece.storage_size()
+    total = checked_size(total + entry.piece.storage_size())
   }
 
   total
@@ -107,7 +108,7 @@ pub fn PieceQueue.locate(self, at: Int) -> Place {
   // Pieces tend to be of like sizes, so start where the byte would be if they were all equal, and
   // widen the range until it has the byte. On a long queue that saves most of the cache misses.
   var low = at / @size.ceil_div(@count()), high = low + 1, stride = 1
-  while @entries[low].position > position {
+  while low > 0 and @entries[low].position > position {
     invariant 0 <= low < high <= @count() and stride > 0
     decreases low
 
@@ -143,9 +144,9 @@ pub inline fn PieceQueue.push_back(edit self, take piece: Piece) {
   claim every index in 0..old @count() { identical(@piece(index), (old self).piece(index)) }
 
   record(edit @ledger, @entries, piece)
-  position = @front_position + @size
-  @size += piece.size()
-  @entries.push_back(Entry { position, piece })
+  end = running_sum(@front_position + @size, piece.size())
+  @size = checked_size(@size + piece.size())
+  @entries.push_back(Entry { position: end - piece.size(), piece })
 }
 
 pub fn PieceQueue.push_front(edit self, take piece: Piece) {
@@ -155,8 +156,8 @@ pub fn PieceQueue.push_front(edit self, take piece: Piece) {
 
   proof home.total_with_first(piece.home(), @homes())
   record(edit @ledger, @entries, piece)
-  @front_position -= piece.size()
-  @size += piece.size()
+  @front_position = running_sum(@front_position, -piece.size())
+  @size = checked_size(@size + piece.size())
   @entries.push_front(Entry { position: @front_position, piece })
 }
 
@@ -166,6 +167,7 @@ pub fn PieceQueue.pop_back(edit self) -> Piece {
   claim @count() == old @count() - 1 and identical(result, (old self).piece(@count()))
   claim every index in 0..@count() { identical(@piece(index), (old self).piece(index)) }
 
+  proof home.total_covers(@homes(), @count() - 1)
   Entry { piece, .. } = @entries.pop_back() else panic("a queue with bytes has a piece")
   if edit @ledger is some(kept) { kept.remove(piece) }
   @size -= piece.size()
@@ -178,6 +180,7 @@ pub inline fn PieceQueue.pop_front(edit self) -> Piece {
   claim @count() == old @count() - 1 and identical(result, (old self).piece(0))
   claim every index in 0..@count() { identical(@piece(index), (old self).piece(index + 1)) }
 
+  proof home.total_covers(@homes(), 0)
   Entry { piece, .. } = @entries.pop_front() else panic("a queue with bytes has a piece")
   proof home.total_with_first(piece.home(), homes_of(@entries.items()))
   if edit @ledger is some(kept) { kept.remove(piece) }
