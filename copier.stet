@@ -128,7 +128,7 @@ pub inline fn Copier.unpinned_part(edit self, piece: Piece, start: Size, end: Si
     return @copy_small(piece.bytes()[start..end])
   }
 
-  piece.shared_part(start, end) else panic("it's in a chunk")
+  piece.shared_part(start, end) else never
 }
 
 // Copies a sliver out of its chunk, and leaves any other piece as it is.

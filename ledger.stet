@@ -68,7 +68,7 @@ fn Ledger.add_chunk(edit self, id: ChunkId) {
 fn Ledger.remove_chunk(edit self, id: ChunkId) {
   proved require @holds(:chunk(id))
 
-  edit pieces = @chunks.get(id) else panic("a piece is added before it's removed")
+  edit pieces = @chunks.get(id) else never
   pieces -= 1
   if pieces > 0 { return }
   @total -= id.size

@@ -5,21 +5,20 @@
 
 part proofs/matcher
 
+// How far the needle moves on after a mismatch.
+type Shift = Size where it > 0
+
 pub type Matcher {
   pub readonly needle: [u8],
   // The size of the longest start of the needle that the bytes so far end with.
   matched: Size = 0,
   // It's built at the first seam, so a search that ends in its first piece doesn't allocate.
-  fallbacks: List<Size> = [],
+  shifts: List<Shift> = [],
   // The pieces that have been searched in vain.
   pub readonly seen: ProofOnly<List<u8>> = proof_only([]),
 } where matched < needle.size
   claim is_longest_overlap(@seen, 0, @seen.size, @needle, @matched)
-  claim if @fallbacks.size == 0 {
-    @matched == 0
-  } else {
-    are_fallbacks(@fallbacks, @needle, @needle.size)
-  }
+  claim if @shifts.size == 0 { @matched == 0 } else { are_shifts(@shifts, @needle, @needle.size) }
   claim every at in 0..@seen.size { not appears_at(@seen, @needle, at) }
 
 pub fn Matcher.new(needle: [u8]) -> Matcher {
@@ -43,7 +42,7 @@ pub fn Matcher.feed(edit self, bytes: [u8]) -> Size? {
   var at = 0, matched = @matched
   while matched > at {
     invariant 0 <= at <= bytes.size and 0 <= matched < @needle.size
-    invariant matched == 0 or @fallbacks.size > 0
+    invariant matched == 0 or @shifts.size > 0
     invariant is_longest_overlap(text, 0, @seen.size + at, @needle, matched)
     invariant every start in 0..@seen.size + at - @needle.size + 1 {
       not appears_at(text, @needle, start)
@@ -57,7 +56,7 @@ pub fn Matcher.feed(edit self, bytes: [u8]) -> Size? {
     }
 
     proof step_keeps_longest(text, 0, @seen.size + at, @needle, matched)
-    matched = extended(@needle, @fallbacks, matched, bytes[at])
+    matched = extended(@needle, @shifts, matched, bytes[at])
     at += 1
     if matched == @needle.size { return at }
   }
@@ -73,7 +72,7 @@ pub fn Matcher.feed(edit self, bytes: [u8]) -> Size? {
   if bytes.find_bytes(@needle) is some(start) { return start + @needle.size }
 
   // A match may still begin in the last few bytes.
-  if @fallbacks.is_empty() { @fallbacks = fallbacks_of(@needle) }
+  if @shifts.is_empty() { @shifts = shifts_of(@needle) }
   tail_start = max(bytes.size - @needle.size + 1, 0)
   spec tail = @seen.size + tail_start
   spec followed = matched
@@ -83,7 +82,7 @@ pub fn Matcher.feed(edit self, bytes: [u8]) -> Size? {
     invariant is_longest_overlap(text, tail, @seen.size + index, @needle, matched)
 
     proof step_keeps_longest(text, tail, @seen.size + index, @needle, matched)
-    matched = extended(@needle, @fallbacks, matched, bytes[index])
+    matched = extended(@needle, @shifts, matched, bytes[index])
   }
 
   proof tail_is_enough(text, @seen.size + at, tail, @needle, followed, matched)
@@ -91,27 +90,28 @@ pub fn Matcher.feed(edit self, bytes: [u8]) -> Size? {
   none
 }
 
-// Item n is the size of the longest shorter start of the needle that its first n + 1 bytes end
-// with.
-fn fallbacks_of(needle: [u8]) -> List<Size> {
+// Item n is the least that the needle can move on and still agree with its own first n + 1 bytes.
+fn shifts_of(needle: [u8]) -> List<Shift> {
   require needle.size > 0
-  claim result.size == needle.size and are_fallbacks(result, needle, needle.size)
+  claim result.size == needle.size and are_shifts(result, needle, needle.size)
 
-  var fallbacks = List.filled(needle.size, Size(0))
+  var shifts = List.filled(needle.size, Shift(1)), matched = 0
   for at in 1..needle.size {
-    invariant are_fallbacks(fallbacks, needle, at)
+    invariant are_shifts(shifts, needle, at)
+    invariant 0 <= matched < at and is_longest_overlap(needle, 1, at, needle, matched)
 
-    proof step_keeps_longest(needle, 1, at, needle, fallbacks[at - 1])
-    fallbacks[at] = extended(needle, fallbacks, fallbacks[at - 1], needle[at])
+    proof step_keeps_longest(needle, 1, at, needle, matched)
+    matched = extended(needle, shifts, matched, needle[at])
+    shifts[at] = at + 1 - matched
   }
 
-  fallbacks
+  shifts
 }
 
 // Returns how much of the needle is matched after one more byte.
-fn extended(needle: [u8], fallbacks: [Size], matched: Size, byte: u8) -> Size {
+fn extended(needle: [u8], shifts: [Shift], matched: Size, byte: u8) -> Size {
   require matched < needle.size
-  proved require are_fallbacks(fallbacks, needle, matched)
+  proved require are_shifts(shifts, needle, matched)
   claim is_next_overlap(needle, matched, byte, result)
 
   var kept = matched
@@ -129,7 +129,7 @@ fn extended(needle: [u8], fallbacks: [Size], matched: Size, byte: u8) -> Size {
       shorter_overlap(needle, matched, needle, kept, size)
     }
 
-    kept = fallbacks[kept - 1]
+    kept -= shifts[kept - 1]
   }
 
   if needle[kept] == byte { kept + 1 } else { 0 }
@@ -154,10 +154,10 @@ spec fn is_longest_overlap(text: [u8], start: Int, end: Int, needle: [u8], size:
 }
 
 // Whether the first `count` items of the table are right.
-spec fn are_fallbacks(fallbacks: [Size], needle: [u8], count: Int) -> Bool {
-  count <= needle.size
-    and fallbacks.size == needle.size
-    and every n in 0..count { is_longest_overlap(needle, 1, n + 1, needle, fallbacks[n]) }
+spec fn are_shifts(shifts: [Shift], needle: [u8], count: Int) -> Bool {
+  count <= needle.size and shifts.size == needle.size and every n in 0..count {
+    is_longest_overlap(needle, 1, n + 1, needle, n + 1 - shifts[n])
+  }
 }
 
 // Whether `next` is the longest start of the needle that needle[..matched] + [byte] ends with.

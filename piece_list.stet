@@ -33,9 +33,9 @@ inline fn count_of(middle: Box<PieceQueue>?) -> Size { middle?.count() else 0 }
 pub inline fn PieceList.piece(self, index: Int) -> read Piece {
   require 0 <= index < @count()
 
-  if index == 0 { return @first else panic("a list with pieces has a first") }
+  if index == 0 { return @first else never }
   if @middle is some(middle) and index <= middle.count() { return middle.piece(index - 1) }
-  @last else panic("a list with two pieces has a last")
+  @last else never
 }
 
 // The first piece's bytes, which are empty only if the list is.
@@ -85,7 +85,7 @@ pub fn PieceList.locate(self, at: Int) -> Place {
     return Place { index: @count() - 1, offset: at - last_start }
   }
 
-  middle = @middle else panic("the bytes between the ends are in the queue")
+  middle = @middle else never
   place = middle.locate(at - @first_size())
   Place { index: place.index + 1, offset: place.offset }
 }
@@ -115,7 +115,7 @@ pub inline fn PieceList.push_front(edit self, take piece: Piece) {
 
 inline fn queue_in(edit middle: Box<PieceQueue>?) -> edit PieceQueue {
   if middle is none { middle = Box.of(PieceQueue()) }
-  edit queue = middle else panic("it's just been made")
+  edit queue = middle else never
   queue.value
 }
 
@@ -125,7 +125,7 @@ pub fn PieceList.pop_back(edit self) -> Piece {
   claim @count() == old @count() - 1 and identical(result, (old self).piece(@count()))
   claim every index in 0..@count() { identical(@piece(index), (old self).piece(index)) }
 
-  piece = @last.take() else @first.take() else panic("a list with bytes has a piece")
+  piece = @last.take() else @first.take() else never
   if edit @middle is some(middle) and middle.size > 0 { @last = middle.pop_back() }
   @size -= piece.size()
   piece
@@ -143,7 +143,7 @@ pub inline fn PieceList.pop_front(edit self) -> Piece {
     @last.take()
   }
 
-  piece = replace(edit @first, next) else panic("a list with bytes has a piece")
+  piece = replace(edit @first, next) else never
   @size -= piece.size()
   piece
 }
@@ -158,9 +158,9 @@ pub inline fn PieceList.into_ends(take self) -> (Piece?, Piece?) {
 
 // Changes the first piece where it is.
 pub inline fn PieceList.edit_first(edit self, change: fn(edit Piece)) {
-  require @size > 0
+  require @first_size() > 0
 
-  edit first = @first else panic("a list with bytes has a piece")
+  edit first = @first else never
   others = @size - first.size()
   change(edit first)
   @size = checked_size(others + first.size())
@@ -168,10 +168,10 @@ pub inline fn PieceList.edit_first(edit self, change: fn(edit Piece)) {
 
 // Changes the last piece where it is.
 pub inline fn PieceList.edit_last(edit self, change: fn(edit Piece)) {
-  require @size > 0
+  require @last_size() > 0
 
   edit end = if @last is none { @first } else { @last }
-  edit last = end else panic("a list with bytes has a piece")
+  edit last = end else never
   others = @size - last.size()
   change(edit last)
   @size = checked_size(others + last.size())

@@ -168,7 +168,7 @@ pub fn PieceQueue.pop_back(edit self) -> Piece {
   claim every index in 0..@count() { identical(@piece(index), (old self).piece(index)) }
 
   proof home.total_covers(@homes(), @count() - 1)
-  Entry { piece, .. } = @entries.pop_back() else panic("a queue with bytes has a piece")
+  Entry { piece, .. } = @entries.pop_back() else never
   if edit @ledger is some(kept) { kept.remove(piece) }
   @size -= piece.size()
   piece
@@ -181,7 +181,7 @@ pub inline fn PieceQueue.pop_front(edit self) -> Piece {
   claim every index in 0..@count() { identical(@piece(index), (old self).piece(index + 1)) }
 
   proof home.total_covers(@homes(), 0)
-  Entry { piece, .. } = @entries.pop_front() else panic("a queue with bytes has a piece")
+  Entry { piece, .. } = @entries.pop_front() else never
   proof home.total_with_first(piece.home(), homes_of(@entries.items()))
   if edit @ledger is some(kept) { kept.remove(piece) }
   @front_position += piece.size()
