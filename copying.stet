@@ -43,6 +43,7 @@ pub fn Chain.make_contiguous(edit self, count: Int) fails OutOfRange uses Random
   claim succeeds == (0 <= count <= old @size())
   claim @contents() == old @contents()
   claim if succeeds { @front().size >= count } else { identical(self, old self) }
+  claim @large_copies() <= old @large_copies() + Int(count > @threshold())
   claim if succeeds and old @front().size < count {
     count <= @copied() - old @copied() <= count + 2 * @threshold()
   } else {
@@ -66,6 +67,7 @@ pub fn Chain.compact(edit self) uses Random {
 fn Chain.replace_front_with_copy(edit self, count: Size) {
   require 0 < count <= @size()
   claim @contents() == old @contents() and @front().size >= count
+  claim @large_copies() <= old @large_copies() + Int(count > @threshold())
   claim count
     <= @copied() - old @copied()
     <= count + (if count < @size() { 2 * @threshold() } else { 0 })
