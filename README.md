@@ -68,7 +68,7 @@ The default is `Policy { copy_threshold: 256, huge_ratio: 64 }`. A threshold of 
 | `retained()` | The bytes that this chain keeps alive: each chunk that it refers to, whole and once, and each of its buffers, with its room. |
 | `copied()` | The bytes that have been copied for this chain and those joined to it, whether or not you asked. A split or a slice starts with the copies that it took to make it. |
 
-They leave out what the package can't see: the spare capacity of a list that you gave to `Chunk`, and copies that Stet itself makes. It copies that list if you go on using it, or if you make the chunk in a pool task or an isolated task. `retained()` also leaves out the chain's own list of pieces and its table of chunks, which stay at their largest size for as long as the chain lives.
+They leave out what the package can't see: the allocator's rounding (to at least 16 bytes), each chunk's header, the spare capacity of a list that you gave to `Chunk`, and copies that Stet itself makes. It copies that list if you go on using it, or if you make the chunk in a pool task or an isolated task. `retained()` also leaves out the chain's own list of pieces and its table of chunks, which stay at their largest size for as long as the chain lives.
 
 ## Speed
 Adding a chunk takes constant time (amortized), and so do the three counts. A read takes time that's at most logarithmic in the number of pieces. Drops, splits, slices and joins take time for each piece that they move, and a search is linear in the bytes that it passes.
@@ -91,13 +91,28 @@ These times are from one run of bench/main.stet, which `stet build bench/main.st
 | Read an integer anywhere in 256 MiB of those | 129 ns | 21 ns |
 
 ## What's proved
-The proofs are about calls that return.
+**The bytes**
 - Appending, prepending, joining, splitting, slicing, dropping and the copies that you ask for give the same bytes as on a flat array, and `size()` is that array's size. They refuse just the counts that are out of range, and then change nothing.
-- `get`, `be16` to `le64`, `unsigned`, `signed`, `find`, `find_bytes` and `starts_with` give a flat array's answers.
+- `get`, `be16` to `le64`, `unsigned`, `signed`, `find`, `find_bytes` and `starts_with` give a flat array's answers. Your own proofs can build on that, as `next_message` does in demo/main.stet.
 - `slices` lists the first bytes in order, with no empty slice. It keeps to both limits, and stops only at one of them or at the end.
+
+**Copies.** These proofs are about a log of copies, which each line that copies bytes adds to. They can't see a copy that isn't logged.
+- No copy that you didn't ask for is of more bytes than the threshold. That covers adding, joining, splitting, slicing and dropping.
+- `copied()` is the total size of the chain's copies.
+- Adding a chunk above the threshold copies nothing, and adding any other copies at most the threshold.
+- A drop copies no more than the piece that it leaves at that end, and nothing if that's above the threshold. The same goes for what a split leaves behind.
+- The chain that a split returns has copied at most twice the threshold. For a join or a slice, the limit is that much for each piece of the chain that's joined or sliced.
+- `to_list` copies exactly the chain's size, and so does `compact` if it copies at all. `append_copy` and `prepend_copy` copy at least their bytes, and at most those or the threshold. `make_contiguous` copies nothing unless there's a seam, and then its count and at most twice the threshold more.
+
+**Memory**
+- `retained()` is the capacity of each of the chain's buffers plus the size of each different chunk that it refers to, whether or not the chain keeps a table of them. Chunks are told apart by their sizes and random 126-bit ids, and it's assumed that no two draw the same.
+- After `compact`, a chain retains its size or what it retained before, whichever is less.
 - No two neighbors are small together, and no small piece keeps a huge chunk alive.
-- Merging, copying out a sliver and cutting a buffer each copy only small pieces. That nothing else copies unasked is only tested.
+
+**Panics and loops**
+- Every loop ends, and no index, conversion or sum in the package can fail, apart from one `panic` for a size above 2^56 or a running count above 2^63. That doesn't cover running out of memory or of room in a list or a map, or an argument outside its type, such as a negative limit for `slices`.
 
 ## What's only tested
-- `retained()` and `copied()`. Generated steps are run on chains and on flat lists that track where each byte came from. That checks `retained()` exactly and `copied()` from below, and examples check the exact count for each kind of copy. Both counts, and every seam, are also compared exactly with a plain version of a chain in tests/plain.tests, on generated steps and on a relay's traffic. `retained()` also relies on no two chunks drawing the same 126-bit id.
-- Speed, and that no call panics. Indexes and sums that aren't proved safe are checked at run time.
+- That the counts match real memory. Tests ask the allocator: a buffer takes exactly its capacity and never grows, a piece allocates just when it counts a move, and work on a large payload allocates too little to copy it. test/freeing.stet checks, under a memory limit, that dropped chunks are freed.
+- Where the seams fall, and exactly how much each call copies within the limits above. Both are compared with a plain version of a chain in tests/plain.tests, on generated steps and on a relay's traffic.
+- Speed. test/large.stet runs inputs that would take hours if the work grew faster than they do.
