@@ -172,7 +172,6 @@ fn Chain.prepend_pieces(edit self, take added: PieceList) {
 
   while added.size > 0 {
     invariant added.contents() + @contents() == old added.contents() + old @contents()
-    invariant @large_copies() == old @large_copies()
     invariant 0
       <= @copied() - old @copied()
       <= 2 * (old added.count() - added.count()) * @threshold()
@@ -278,7 +277,6 @@ pub fn Chain.drop_back(edit self, count: Int) fails OutOfRange {
   var left = count
   while left > 0 {
     invariant 0 <= left <= count and @contents() == (old @contents())[..old @size() - count + left]
-    invariant identical(@copier, old @copier)
     decreases left
 
     if left < @pieces.last_size() { return @trim_last(left) }

@@ -29,9 +29,6 @@ pub proof fn total_with_first(first: Home, others: [Home]) {
   if others.last() is some(last) {
     middle = others[..others.size - 1]
     total_with_first(first, middle)
-    prove others == middle + [last]
-    prove total_size([first] + middle + [last])
-      == total_size([first] + middle) + size_beyond([first] + middle, last)
   }
 }
 

@@ -41,8 +41,7 @@ pub fn Matcher.feed(edit self, bytes: [u8]) -> Size? {
   // Follow a partial match for as long as it begins in an earlier piece.
   var at = 0, matched = @matched
   while matched > at {
-    invariant 0 <= at <= bytes.size and 0 <= matched < @needle.size
-    invariant matched == 0 or @shifts.size > 0
+    // No longer partial match has been missed, and nor has a whole one.
     invariant is_longest_overlap(text, 0, @seen.size + at, @needle, matched)
     invariant every start in 0..@seen.size + at - @needle.size + 1 {
       not appears_at(text, @needle, start)
@@ -65,10 +64,6 @@ pub fn Matcher.feed(edit self, bytes: [u8]) -> Size? {
     no_match_before_overlap(text, @seen.size + at, @needle, matched, start)
   }
 
-  prove every start in @seen.size..text.size {
-    appears_at(text, @needle, start) == appears_at(bytes, @needle, start - @seen.size)
-  }
-
   if bytes.find_bytes(@needle) is some(start) { return start + @needle.size }
 
   // A match may still begin in the last few bytes.
@@ -78,9 +73,6 @@ pub fn Matcher.feed(edit self, bytes: [u8]) -> Size? {
   spec followed = matched
   matched = 0
   for index in tail_start..bytes.size {
-    invariant 0 <= matched <= index - tail_start
-    invariant is_longest_overlap(text, tail, @seen.size + index, @needle, matched)
-
     proof step_keeps_longest(text, tail, @seen.size + index, @needle, matched)
     matched = extended(@needle, @shifts, matched, bytes[index])
   }
@@ -116,18 +108,13 @@ fn extended(needle: [u8], shifts: [Shift], matched: Size, byte: u8) -> Size {
 
   var kept = matched
   while kept > 0 and needle[kept] != byte {
+    // What's kept still matches, and nothing longer could go on with this byte.
     invariant overlaps(needle, matched, needle, kept)
     invariant every size in kept + 1..matched + 1 {
       not (overlaps(needle, matched, needle, size) and needle[size] == byte)
     }
 
     decreases kept
-
-    prove every size in 0..kept + 1 {
-      overlaps(needle, matched, needle, size) == overlaps(needle, kept, needle, size)
-    } by {
-      shorter_overlap(needle, matched, needle, kept, size)
-    }
 
     kept -= shifts[kept - 1]
   }

@@ -2,14 +2,6 @@
 
 part of matcher
 
-// The shorter overlaps depend only on the needle, which is why a table can hold them.
-proof fn shorter_overlap(text: [u8], end: Int, needle: [u8], size: Int, shorter: Int) {
-  require overlaps(text, end, needle, size), 0 <= shorter <= size
-  claim overlaps(text, end, needle, shorter) == overlaps(needle, size, needle, shorter)
-
-  prove every k in 0..shorter { text[end - shorter + k] == needle[size - shorter + k] }
-}
-
 proof fn overlap_grows(text: [u8], end: Int, needle: [u8], size: Int) {
   require 0 <= end < text.size, 0 <= size
   claim overlaps(text, end + 1, needle, size + 1)
@@ -32,16 +24,10 @@ proof fn next_is_longest(text: [u8], start: Int, end: Int, needle: [u8], matched
   require is_next_overlap(needle, matched, text[end], next)
   claim is_longest_overlap(text, start, end + 1, needle, next)
 
-  if next > 0 {
-    shorter_overlap(text, end, needle, matched, next - 1)
-    overlap_grows(text, end, needle, next - 1)
-  }
-
   prove every longer in next + 1..end - start + 2 {
     not overlaps(text, end + 1, needle, longer)
   } by {
     overlap_grows(text, end, needle, longer - 1)
-    if longer - 1 <= matched { shorter_overlap(text, end, needle, matched, longer - 1) }
   }
 }
 
