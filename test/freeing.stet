@@ -26,7 +26,27 @@ fn retained_by_slivers(policy: Policy) -> Size? {
   }
 }
 
+// Each of 50 connections has a backlog once, and then stays open with nothing to send.
+fn idle_chains_fit() -> Bool {
+  tasks.isolated(limits: tasks.Limits { memory: memory_limit }, () => {
+    var idle = List<Chain>()
+    for _ in 0..50 {
+      var output = Chain()
+      for _ in 0..20_000 { output.append(Chunk(List.filled(300, u8(7)))) }
+      output.advance(output.size()) catch _ { panic("those bytes are there") }
+      idle.push(output)
+    }
+
+    idle.all(output => output.retained() == 0)
+  }) catch stop {
+    if stop.reason is not :memory { panic("it stopped for another reason") }
+    false
+  }
+}
+
 fn main() {
+  if not idle_chains_fit() { panic("empty chains kept the memory of their backlogs") }
+
   if retained_by_slivers(Policy {}) != (12 << 20) + 488 * 200 {
     panic("the slivers kept their chunks alive")
   }
