@@ -50,14 +50,16 @@ fn cut_down(edit chain: Chain, cut: Cut, pieces_left: Size) fails OutOfRange {
 
 fn memory_left() -> Int { runtime.read(:memory_left) else panic("there's a limit") }
 
-// Work that has a memory limit is told how much of it is left, to the byte.
+// Work that has a memory limit is told how much of it is left. That rounds a large chunk down, by
+// as much as a fifth.
 fn is_count_close(growth: Growth, cut: Cut, pieces_left: Size) -> Bool {
   tasks.isolated(limits: tasks.Limits { memory: 1 << 30 }, () => {
     before = memory_left()
     var chain = grown(growth)
     cut_down(edit chain, cut, pieces_left)
-    uncounted = before - memory_left() - chain.retained()
-    0 <= uncounted <= allowed_per_chain + allowed_per_piece * chain.piece_count()
+    held = before - memory_left()
+    allowed = allowed_per_chain + allowed_per_piece * chain.piece_count()
+    chain.retained() * 4 / 5 <= held <= chain.retained() + allowed
   })
 }
 
