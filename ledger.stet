@@ -59,6 +59,8 @@ pub inline fn Ledger.remove(edit self, piece: Piece) {
   if piece.chunk_id() is some(id) { @remove_chunk(id) } else { @total -= piece.storage_size() }
 }
 
+pub fn Ledger.shrink(edit self) { @chunks.shrink_to_fit() }
+
 fn Ledger.add_chunk(edit self, id: ChunkId) {
   edit pieces = @chunks.get_or_insert(id, 0)
   if pieces == 0 { @total = checked_size(@total + id.size) }

@@ -10,6 +10,9 @@ import ./piece { Piece }
 // Up to this many pieces are quicker to look through, when they're counted, than to keep track of.
 const max_unrecorded = 8
 
+// A queue may keep room for this many pieces, so that short bursts don't allocate each time.
+const max_idle_room = 256
+
 // A position counts from a fixed origin and not from the front, so it stays right as pieces come
 // and go at either end. It's negative for a piece that was added before the origin.
 type Entry { position: Int, piece: Piece }
@@ -19,6 +22,8 @@ pub type PieceQueue {
   front_position: Int = 0,
   // It's started when the queue first grows past max_unrecorded, and then has every piece.
   ledger: Ledger? = none,
+  // The most pieces that a pop has left, since the queue last gave back its room.
+  peak: Size = 0,
   pub readonly size: Size = 0,
 } where front_position + size <= Int.max_value()
   claim @size == @contents().size
@@ -171,6 +176,7 @@ pub fn PieceQueue.pop_back(edit self) -> Piece {
   Entry { piece, .. } = @entries.pop_back() else never
   if edit @ledger is some(kept) { kept.remove(piece) }
   @size -= piece.size()
+  @shrink_after_pop()
   piece
 }
 
@@ -186,7 +192,23 @@ pub inline fn PieceQueue.pop_front(edit self) -> Piece {
   if edit @ledger is some(kept) { kept.remove(piece) }
   @front_position += piece.size()
   @size -= piece.size()
+  @shrink_after_pop()
   piece
+}
+
+// Gives back the room that a backlog took, once three quarters of it have gone. Those pops pay for
+// moving the rest.
+inline fn PieceQueue.shrink_after_pop(edit self) {
+  @peak = max(@peak, @count())
+  if @peak >= max_idle_room and @count() < @peak / 4 { @shrink() }
+}
+
+fn PieceQueue.shrink(edit self) {
+  claim identical(@entries.items(), old @entries.items())
+
+  @entries.shrink_to_fit()
+  if edit @ledger is some(kept) { kept.shrink() }
+  @peak = @count()
 }
 
 // All the bytes, as one flat array.
