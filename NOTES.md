@@ -18,4 +18,4 @@
 - A split or a slice has its source's policy. Bytes that are joined to a chain take on that chain's policy. If their buffer is huge under it, a small neighbor may be copied twice: into that buffer, and out again.
 - A search may start before the front, which means the front. An empty needle is found at the start of the search, unless that's past the end.
 - A negative limit for `slices` is the caller's mistake, and panics.
-- A chain holds at most 2^56 bytes, as any `Size` does, and at most 2^63 can pass through it in one direction or be copied for it. Beyond that it panics.
+- A chain holds at most 2^56 bytes, as any `Size` does, and at most 2^63 can be copied for it. Beyond that it panics. Any number can pass through it.

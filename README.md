@@ -110,7 +110,7 @@ These times are from one run of bench/main.stet, which `stet build bench/main.st
 - No two neighbors are small together, and no small piece keeps a huge chunk alive.
 
 **Panics and loops**
-- Every loop ends, and no index, conversion or sum in the package can fail, apart from one `panic` for a size above 2^56 or a running count above 2^63. That doesn't cover running out of memory or of room in a list or a map, or an argument outside its type, such as a negative limit for `slices`.
+- Every loop ends, and no index, conversion or sum in the package can fail, apart from one `panic` for a size above 2^56 or a `copied()` above 2^63. That doesn't cover running out of memory or of room in a list or a map, or an argument outside its type, such as a negative limit for `slices`.
 
 ## What's only tested
 - That the counts match real memory. Tests ask the allocator: a buffer takes exactly its capacity and never grows, a piece allocates just when it counts a move, and work on a large payload allocates too little to copy it. test/freeing.stet checks, under a memory limit, that dropped chunks are freed.

@@ -4,7 +4,7 @@
 import ./chunk { ChunkId }
 import ./home { Home }
 import ./ledger { Ledger }
-import ./limits { checked_size, running_sum }
+import ./limits { checked_size }
 import ./piece { Piece }
 
 // Up to this many pieces are quicker to look through, when they're counted, than to keep track of.
@@ -14,7 +14,7 @@ const max_unrecorded = 8
 const max_idle_room = 256
 
 // A position counts from a fixed origin and not from the front, so it stays right as pieces come
-// and go at either end. It's negative for a piece that was added before the origin.
+// and go at either end. Positions wrap around, so only the distance between two means anything.
 type Entry { position: Int, piece: Piece }
 
 pub type PieceQueue {
@@ -25,9 +25,9 @@ pub type PieceQueue {
   // The most pieces that a pop has left, since the queue last gave back its room.
   peak: Size = 0,
   pub readonly size: Size = 0,
-} where front_position + size <= Int.max_value()
+}
   claim @size == @contents().size
-  claim are_end_to_end(@entries.items(), @front_position, @front_position + @size)
+  claim are_end_to_end(@entries.items(), @front_position, @size)
   claim if @ledger is some(kept) { kept.agrees_with(@homes()) }
 
 // Where a byte is: the index of its piece, and its offset in that piece.
@@ -102,18 +102,23 @@ fn ledger_of(entries: Deque<Entry>) -> Ledger {
   started
 }
 
+// The number of bytes before a piece.
+inline fn PieceQueue.start_of(self, index: Int) -> Int {
+  require 0 <= index < @count()
+
+  @entries[index].position -% @front_position
+}
+
 // Finds the byte that's `at` bytes from the front, in at most logarithmic time.
 pub fn PieceQueue.locate(self, at: Int) -> Place {
   require 0 <= at < @size
   claim result.index < @count() and result.offset < @piece(result.index).size()
   claim @bytes_before(result.index).size + result.offset == at
 
-  position = @front_position + at
-
   // Pieces tend to be of like sizes, so start where the byte would be if they were all equal, and
   // widen the range until it has the byte. On a long queue that saves most of the cache misses.
   var low = at / @size.ceil_div(@count()), high = low + 1, stride = 1
-  while low > 0 and @entries[low].position > position {
+  while low > 0 and @start_of(low) > at {
     invariant 0 <= low < high <= @count() and stride > 0
     decreases low
 
@@ -121,8 +126,8 @@ pub fn PieceQueue.locate(self, at: Int) -> Place {
     stride *= 2
   }
 
-  while high < @count() and @entries[high].position <= position {
-    invariant 0 <= low < high <= @count() and stride > 0 and @entries[low].position <= position
+  while high < @count() and @start_of(high) <= at {
+    invariant 0 <= low < high <= @count() and stride > 0 and @start_of(low) <= at
     decreases @count() - high
 
     (low, high) = (high, min(high + stride, @count()))
@@ -131,16 +136,17 @@ pub fn PieceQueue.locate(self, at: Int) -> Place {
 
   while high - low > 1 {
     // The byte is in one of the pieces in low..high.
-    invariant 0 <= low < high <= @count() and @entries[low].position <= position
-    invariant high == @count() or position < @entries[high].position
+    invariant 0 <= low < high <= @count() and @start_of(low) <= at
+    invariant high == @count() or at < @start_of(high)
     decreases high - low
 
     middle = (low + high) / 2
-    if @entries[middle].position <= position { low = middle } else { high = middle }
+    if @start_of(middle) <= at { low = middle } else { high = middle }
   }
 
-  proof position_is_offset(@entries.items(), @front_position, @front_position + @size, low)
-  Place { index: low, offset: position - @entries[low].position }
+  proof start_is_offset(self, low)
+  proof piece_is_in_place(self, low)
+  Place { index: low, offset: at - @start_of(low) }
 }
 
 pub inline fn PieceQueue.push_back(edit self, take piece: Piece) {
@@ -149,9 +155,9 @@ pub inline fn PieceQueue.push_back(edit self, take piece: Piece) {
   claim every index in 0..old @count() { identical(@piece(index), (old self).piece(index)) }
 
   record(edit @ledger, @entries, piece)
-  end = running_sum(@front_position + @size, piece.size())
+  position = @front_position +% @size
   @size = checked_size(@size + piece.size())
-  @entries.push_back(Entry { position: end - piece.size(), piece })
+  @entries.push_back(Entry { position, piece })
 }
 
 pub fn PieceQueue.push_front(edit self, take piece: Piece) {
@@ -161,7 +167,7 @@ pub fn PieceQueue.push_front(edit self, take piece: Piece) {
 
   proof home.total_with_first(piece.home(), @homes())
   record(edit @ledger, @entries, piece)
-  @front_position = running_sum(@front_position, -piece.size())
+  @front_position = @front_position -% piece.size()
   @size = checked_size(@size + piece.size())
   @entries.push_front(Entry { position: @front_position, piece })
 }
@@ -190,7 +196,7 @@ pub inline fn PieceQueue.pop_front(edit self) -> Piece {
   Entry { piece, .. } = @entries.pop_front() else never
   proof home.total_with_first(piece.home(), homes_of(@entries.items()))
   if edit @ledger is some(kept) { kept.remove(piece) }
-  @front_position += piece.size()
+  @front_position = @front_position +% piece.size()
   @size -= piece.size()
   @shrink_after_pop()
   piece
@@ -224,23 +230,26 @@ spec fn homes_of(entries: [Entry]) -> [Home] { entries.map(entry => entry.piece.
 
 spec fn joined(entries: [Entry]) -> [u8] { entries.flat_map(entry => entry.piece.bytes()) }
 
-// Whether the pieces cover the positions in start..end, each beginning where the one before it
+// Whether the pieces cover `size` positions from `front`, each beginning where the one before it
 // ends.
-spec fn are_end_to_end(entries: [Entry], start: Int, end: Int) -> Bool {
-  if entries.size == 0 { return start == end }
+spec fn are_end_to_end(entries: [Entry], front: Int, size: Int) -> Bool {
+  if entries.size == 0 { return size == 0 }
   last = entries[entries.size - 1]
-  entries[0].position == start
-    and last.position + last.piece.size() == end
+  entries[0].position == front
+    and last.position +% last.piece.size() == front +% size
     and every i in 1..entries.size {
-      entries[i].position == entries[i - 1].position + entries[i - 1].piece.size()
+      entries[i].position == entries[i - 1].position +% entries[i - 1].piece.size()
     }
 }
 
-proof fn position_is_offset(entries: [Entry], start: Int, end: Int, index: Int) {
-  require are_end_to_end(entries, start, end), 0 <= index < entries.size
-  claim entries[index].position == start + joined(entries[..index]).size
+proof fn start_is_offset(queue: PieceQueue, index: Int) {
+  require 0 <= index < queue.count()
+  claim queue.start_of(index) == queue.bytes_before(index).size
 
-  if index > 0 { position_is_offset(entries, start, end, index - 1) }
+  if index > 0 {
+    start_is_offset(queue, index - 1)
+    piece_is_in_place(queue, index - 1)
+  }
 }
 
 // A piece's bytes are where bytes_before says.
