@@ -94,14 +94,15 @@ These times are from one run of bench/main.stet, which `stet build bench/main.st
 **The bytes**
 - Appending, prepending, joining, splitting, slicing, dropping and the copies that you ask for give the same bytes as on a flat array, and `size()` is that array's size. They refuse just the counts that are out of range, and then change nothing.
 - `get`, `be16` to `le64`, `unsigned`, `signed`, `find`, `find_bytes` and `starts_with` give a flat array's answers. Your own proofs can build on that, as `next_message` does in demo/main.stet.
-- `slices` lists the first bytes in order, with no empty slice. It keeps to both limits, and stops only at one of them or at the end.
+- `slices` lists the first bytes in order, with no empty slice. It keeps to both limits, and stops only at one of them or at the end. `piece_count()` slices are enough for the whole chain.
 
 **Copies.** These proofs are about a log of copies, which each line that copies bytes adds to. They can't see a copy that isn't logged.
 - No copy that you didn't ask for is of more bytes than the threshold. That covers adding, joining, splitting, slicing and dropping.
 - `copied()` is the total size of the chain's copies.
 - Adding a chunk above the threshold copies nothing, and adding any other copies at most the threshold.
 - A drop copies no more than the piece that it leaves at that end, and nothing if that's above the threshold. The same goes for what a split leaves behind.
-- The chain that a split returns has copied at most twice the threshold. For a join or a slice, the limit is that much for each piece of the chain that's joined or sliced.
+- The chain that a split returns has copied at most twice its piece at the cut, and nothing if that's above the threshold.
+- A join or a slice copies at most twice the threshold for each piece of the chain that's joined or sliced. That they copy nothing for a piece above the threshold is only tested.
 - `to_list` copies exactly the chain's size, and so does `compact` if it copies at all. `append_copy` and `prepend_copy` copy at least their bytes, and at most those or the threshold. `make_contiguous` copies nothing unless there's a seam, and then its count and at most twice the threshold more.
 
 **Memory**

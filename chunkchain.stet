@@ -196,6 +196,7 @@ pub fn Chain.slices(self, max_count: Size, max_bytes: Size? = none) -> List<[u8]
   spec limit = min(max_bytes else @size(), @size())
   claim result.flat_map(bytes => bytes).size <= limit
   claim result.size == max_count or result.flat_map(bytes => bytes).size == limit
+  claim if max_count >= @piece_count() { result.flat_map(bytes => bytes).size == limit }
 
   var listed = List<[u8]>(), room = max_bytes else @size()
   listed.reserve(min(min(max_count, @pieces.count()), room))
@@ -301,6 +302,7 @@ pub inline fn Chain.split_front(edit self, count: Int) -> Chain? {
   claim (result is not none) == (0 <= count <= old @size())
   claim 0 <= @copied() - old @copied() <= @limit_for(@front().size)
   claim if result is some(front) { front.is_cut_from(self, shared_pieces: 1) }
+  claim if result is some(front) { front.copied() <= 2 * @limit_for(front.pieces.last_size()) }
   claim if result is some(front) {
     front.size() == count and front.contents() + @contents() == old @contents()
   } else {
@@ -323,6 +325,7 @@ fn Chain.split_off_pieces(edit self, count: Size) -> Chain {
   claim result.size() == count and result.contents() + @contents() == old @contents()
   claim 0 <= @copied() - old @copied() <= @limit_for(@pieces.first_size())
   claim result.is_cut_from(self, shared_pieces: 1)
+  claim result.copied() <= 2 * @limit_for(result.pieces.last_size())
 
   var front = Chain(@copier.policy)
   while front.size() < count {
@@ -351,6 +354,7 @@ pub fn Chain.split_back(edit self, count: Int) -> Chain? {
   claim (result is not none) == (0 <= count <= old @size())
   claim 0 <= @copied() - old @copied() <= @limit_for(@pieces.last_size())
   claim if result is some(back) { back.is_cut_from(self, shared_pieces: 1) }
+  claim if result is some(back) { back.copied() <= 2 * @limit_for(back.pieces.first_size()) }
   claim if result is some(back) {
     back.size() == count and @contents() + back.contents() == old @contents()
   } else {
