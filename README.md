@@ -23,7 +23,7 @@ fn main() {
 }
 ```
 
-demo/main.stet is a longer example, with short writes. If a test of yours has generated inputs and looks at `retained()`, write `with chunkchain` after its parameters, or its chunks will often get the same ids.
+demo/main.stet is a longer example, with short writes. If you read a few bytes into a large list, call `shrink_to_fit()` on it before you make it a `Chunk`, since a chain can neither count nor free its spare capacity. If a test of yours has generated inputs and looks at `retained()`, write `with chunkchain` after its parameters, or its chunks will often get the same ids.
 
 ## Calls
 Positions count from the front of the chain. A call that returns none or fails has changed nothing.
@@ -53,6 +53,8 @@ These are the ways to ask for a copy, of any size:
 | `make_contiguous(n)` | The first n bytes, if there's a seam among them, so that `front()` has them all. It fails as `advance` does. |
 | `compact()` | The whole chain, if it retains more bytes than are live. |
 
+`make_contiguous(n)` leaves a seam after its copy. So if you advance by less than n and call it again, it copies n bytes again, and goes on doing so. Ask for just the message that you're about to consume, and look ahead with `find_bytes` or the reads, which copy nothing.
+
 ## When a chain copies by itself
 A *piece* is a run of bytes between two seams. It's *small* if it has at most `copy_threshold` bytes, judged after any cut that made it. Only small pieces are copied, in three cases:
 - Two neighbors that are small together are merged into a buffer, which has room to grow at both ends.
@@ -68,14 +70,18 @@ The default is `Policy { copy_threshold: 256, huge_ratio: 64 }`. A threshold of 
 | `retained()` | The bytes that this chain keeps alive: each chunk that it refers to, whole and once, and each of its buffers, with its room. |
 | `copied()` | The bytes that have been copied for this chain and those joined to it, whether or not you asked. A split or a slice starts with the copies that it took to make it. |
 
-They leave out what the package can't see: the allocator's rounding (to at least 16 bytes), each chunk's header, the spare capacity of a list that you gave to `Chunk`, and copies that Stet itself makes. It copies that list if you go on using it, or if you make the chunk in a pool task or an isolated task. `retained()` also leaves out the chain's own list of pieces and its table of chunks, which stay at their largest size for as long as the chain lives.
+`retained()` leaves out the spare capacity of a list that you gave to `Chunk`, and the allocator's rounding. It also leaves out each chunk's header, and the chain's own list of pieces and table of chunks. Those take up to 64 KiB and another 1 KiB for each piece, and shrink as the chain drains.
+
+`copied()` leaves out the copies that Stet itself makes, which the package can't see:
+- `Chunk(list)` copies the list if you go on using it.
+- In a pool task, such as a server's request, or in an isolated task, every new chunk is copied once. That includes those that the chain makes. So there, `append_copy`, `prepend_copy`, `make_contiguous` and `compact` copy a piece above the threshold twice, and count it once. And joining a chain that has a higher threshold copies each of its buffers whose piece is above this chain's.
 
 ## Speed
 Adding a chunk takes constant time (amortized), and so do the three counts. A read takes time that's at most logarithmic in the number of pieces. Drops, splits, slices and joins take time for each piece that they move, and a search is linear in the bytes that it passes.
 
 A chain of one or two pieces allocates no list of them. One that grows past ten starts a table of its chunks, which is what makes `retained()` quick. That adds 20 to 90 ns for each piece of a chunk that passes through it, even if you never ask for the count.
 
-bench/relay.stet is the traffic of a relay with 200 connections, which splits off each message, reads three integers from it, puts two headers on it and writes it out. Its 20 million messages take about 2.7 seconds, including making the chunks. It peaks at 295 MB, when the slow connections have 141 MB waiting and the chains retain 223 MB.
+bench/relay.stet is the traffic of a relay with 200 connections, which splits off each message, reads three integers from it, puts two headers on it and writes it out. Its 20 million messages take about 2.7 seconds, including making the chunks. It peaks at 287 MB, when the slow connections have 141 MB waiting and the chains retain 223 MB.
 
 These times are from one run of bench/main.stet, which `stet build bench/main.stet -o tmp/bench` builds. A chain wins on payloads of a kilobyte or more, and a flat list wins on tiny appends, on searching and on random reads.
 
@@ -96,7 +102,7 @@ These times are from one run of bench/main.stet, which `stet build bench/main.st
 - `get`, `be16` to `le64`, `unsigned`, `signed`, `find`, `find_bytes` and `starts_with` give a flat array's answers. Your own proofs can build on that, as `next_message` does in demo/main.stet.
 - `slices` lists the first bytes in order, with no empty slice. It keeps to both limits, and stops only at one of them or at the end. `piece_count()` slices are enough for the whole chain.
 
-**Copies.** These proofs are about a log of copies, which each line that copies bytes adds to. They can't see a copy that isn't logged.
+**Copies.** These proofs are about a log of copies, which each line that copies bytes adds to. They can't see a copy that isn't logged, such as those that Stet makes in a pool task or an isolated task.
 - No copy that you didn't ask for is of more bytes than the threshold. That covers adding, joining, splitting, slicing and dropping.
 - `copied()` is the total size of the chain's copies.
 - Adding a chunk above the threshold copies nothing, and adding any other copies at most the threshold.
@@ -106,7 +112,7 @@ These times are from one run of bench/main.stet, which `stet build bench/main.st
 - `to_list` copies exactly the chain's size, and so does `compact` if it copies at all. `append_copy` and `prepend_copy` copy at least their bytes, and at most those or the threshold. `make_contiguous` copies nothing unless there's a seam, and then its count and at most twice the threshold more.
 
 **Memory**
-- `retained()` is the capacity of each of the chain's buffers plus the size of each different chunk that it refers to, whether or not the chain keeps a table of them. Chunks are told apart by their sizes and random 126-bit ids, and it's assumed that no two draw the same.
+- `retained()` is the capacity of each of the chain's buffers plus the size of each different chunk that it refers to, whether or not the chain keeps a table of them. Chunks are told apart by their sizes and random 126-bit ids, and it's assumed that no two draw the same. That different chunks get different ids is only tested.
 - After `compact`, a chain retains its size or what it retained before, whichever is less.
 - No two neighbors are small together, and no small piece keeps a huge chunk alive.
 
@@ -114,6 +120,7 @@ These times are from one run of bench/main.stet, which `stet build bench/main.st
 - Every loop ends, and no index, conversion or sum in the package can fail, apart from one `panic` for a size above 2^56 or a `copied()` above 2^63. That doesn't cover running out of memory or of room in a list or a map, or an argument outside its type, such as a negative limit for `slices`.
 
 ## What's only tested
-- That the counts match real memory. Tests ask the allocator: a buffer takes exactly its capacity and never grows, a piece allocates just when it counts a move, and work on a large payload allocates too little to copy it. test/freeing.stet checks, under a memory limit, that dropped chunks are freed.
+- That the counts match real memory. Tests ask the allocator: a buffer takes exactly its capacity and never grows, a piece allocates just when it counts a move, and work on a large payload allocates too little to copy it. test/freeing.stet checks, under a memory limit, that dropped chunks are freed. test/overhead.stet checks that what a chain holds beyond `retained()` shrinks with it.
+- That tasks can share a chunk.
 - Where the seams fall, and exactly how much each call copies within the limits above. Both are compared with a plain version of a chain in tests/plain.tests, on generated steps and on a relay's traffic.
 - Speed. test/large.stet runs inputs that would take hours if the work grew faster than they do.

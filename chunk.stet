@@ -12,8 +12,9 @@ type Contents { tag: (Int, Int), bytes: List<u8> }
 // A chunk of bytes that never changes. Copying a Chunk only adds a reference to it.
 pub type Chunk { contents: Frozen<Contents> }
 
-// Takes over a list without copying it. Shrink the list first if it has much spare capacity, since
-// a chain can't see that capacity, and so neither counts it nor frees it.
+// Takes over a list without copying it, except in a pool task or an isolated task, where Stet
+// does. Shrink the list first if it has much spare capacity, since a chain can't see that capacity,
+// and so neither counts it nor frees it.
 pub fn Chunk.new(take bytes: List<u8>) -> Chunk uses Random {
   tag = (Random.below(Int.max_value()), Random.below(Int.max_value()))
   Chunk { contents: Frozen.of(Contents { tag, bytes }) }

@@ -149,7 +149,8 @@ pub inline fn Piece.shared_part(self, start: Size, end: Size) -> Piece? {
   Piece { storage: :chunk(chunk, own_end - @length + end), length: end - start }
 }
 
-// Turns a buffer into a chunk where it is, so that its parts can be shared.
+// Turns a buffer into a chunk where it is, so that its parts can be shared. In a pool task or an
+// isolated task Stet copies it, and that copy isn't counted.
 pub fn Piece.frozen(take self) -> Piece {
   Piece { storage, length } = take self
   end = storage.end()
