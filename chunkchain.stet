@@ -233,7 +233,6 @@ fn Chain.drop_front(edit self, count: Size) {
   var left = count
   while left > 0 {
     invariant 0 <= left <= count and @contents() == (old @contents())[count - left..]
-    invariant identical(@copier, old @copier)
     decreases left
 
     size = @pieces.first_size()

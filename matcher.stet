@@ -108,8 +108,10 @@ fn extended(needle: [u8], shifts: [Shift], matched: Size, byte: u8) -> Size {
 
   var kept = matched
   while kept > 0 and needle[kept] != byte {
-    // What's kept still matches, and nothing longer could go on with this byte.
+    // What's kept still matches.
     invariant overlaps(needle, matched, needle, kept)
+
+    // Nothing longer could go on with this byte.
     invariant every size in kept + 1..matched + 1 {
       not (overlaps(needle, matched, needle, size) and needle[size] == byte)
     }

@@ -65,7 +65,6 @@ fn Chain.find_across_seams(self, needle: [u8], first: Int) -> Int? {
 
     proof piece_list.piece_is_in_place(@pieces, index)
     bytes = bytes_from(@pieces, place, index)
-    prove matcher.seen + bytes == @contents()[first..position + bytes.size]
     proof appears_in_part(@contents(), first, matcher.seen + bytes, needle)
     if matcher.feed(bytes) is some(end) { return position + end - needle.size }
     position += bytes.size
