@@ -6,7 +6,7 @@ must be proved
 must only panic explicitly
 must terminate
 
-part copying, integers, searching
+part copying, integers, searching, writing
 
 import ./chunk
 import ./copier { Copier }
@@ -44,6 +44,10 @@ pub unique type Chain { pieces: PieceList, copier: Copier }
     replace_front_with_copy,
     append_chain,
     prepend_chain,
+    append_unsigned,
+    prepend_unsigned,
+    append_signed,
+    prepend_signed,
   ] { @large_copies() == old @large_copies() }
 
 // The chain's bytes as one flat array, in terms of which its claims are written.

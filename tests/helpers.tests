@@ -1,4 +1,5 @@
 import chunkchain { Chain, Chunk, Policy }
+import codec
 
 pub fn chunk_of(text: Str) -> Chunk { Chunk(copy text.bytes) }
 
@@ -25,4 +26,14 @@ pub fn cut_up(bytes: [u8], seams: Int) -> Chain {
   }
 
   chain
+}
+
+pub fn flat(chain: Chain) -> List<u8> { concat(chain.slices(chain.piece_count())) }
+
+// The live, retained and copied bytes.
+pub fn counts(chain: Chain) -> (Int, Int, Int) { (chain.size(), chain.retained(), chain.copied()) }
+
+// Reads bytes that are written as in "CA FE".
+pub fn hex(text: Str) -> List<u8> {
+  codec.from_hex(text.replace(" ", "")) else panic("it isn't hex")
 }
