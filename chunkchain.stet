@@ -8,6 +8,7 @@ must terminate
 
 part copying, integers, searching, writing
 
+import leb128
 import ./chunk
 import ./copier { Copier }
 import ./home
@@ -48,6 +49,11 @@ pub unique type Chain { pieces: PieceList, copier: Copier }
     prepend_unsigned,
     append_signed,
     prepend_signed,
+    append_varint,
+    prepend_varint,
+    append_signed_varint,
+    prepend_signed_varint,
+    prepend_size,
   ] { @large_copies() == old @large_copies() }
 
 // The chain's bytes as one flat array, in terms of which its claims are written.

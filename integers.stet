@@ -7,6 +7,9 @@ pub type ByteOrder = big | little
 // The number of bytes in an integer.
 pub type Width = Int where 1 <= it <= 8
 
+// How the size of a counted field is written before it.
+pub type CountKind = fixed(Width, ByteOrder) | varint
+
 pub fn Chain.get(self, at: Int) -> u8? {
   claim result == @contents().get(at)
 

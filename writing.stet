@@ -1,4 +1,5 @@
-// Puts integers at either end of a chain. Their bytes are copies that the user has asked for.
+// Puts integers and varints at either end of a chain. Their bytes count as copies that were asked
+// for.
 
 part of chunkchain
 
@@ -30,6 +31,37 @@ pub fn Chain.append_signed(edit self, value: Int, width: Width, order: ByteOrder
 pub fn Chain.prepend_signed(edit self, value: Int, width: Width, order: ByteOrder) fails DoesNotFit
     uses Random {
   @prepend_unsigned(signed_bits(value, width), width, order)
+}
+
+// Writes a varint in its shortest form.
+pub fn Chain.append_varint(edit self, value: u64) uses Random { @append_copy(varint_bytes(value)) }
+
+pub fn Chain.prepend_varint(edit self, value: u64) uses Random {
+  @prepend_copy(varint_bytes(value))
+}
+
+// Writes a varint in zigzag form, which counts 0, -1, 1, -2 and so on.
+pub fn Chain.append_signed_varint(edit self, value: Int) uses Random {
+  @append_varint(leb128.zigzag(value))
+}
+
+pub fn Chain.prepend_signed_varint(edit self, value: Int) uses Random {
+  @prepend_varint(leb128.zigzag(value))
+}
+
+// Puts the chain's size before it, which makes it a counted field.
+pub fn Chain.prepend_size(edit self, kind: CountKind) fails DoesNotFit uses Random {
+  match kind {
+    :fixed(width, order) => @prepend_unsigned(u64(@size()), width, order)
+    :varint => @prepend_varint(u64(@size()))
+  }
+}
+
+fn varint_bytes(value: u64) -> List<u8> {
+  var bytes = List<u8>()
+  bytes.reserve(leb128.max_size)
+  leb128.put(edit bytes, value)
+  bytes
 }
 
 // Returns an array that starts with the integer's bytes.

@@ -1,4 +1,4 @@
-import chunkchain { ByteOrder, Chain, DoesNotFit, Width }
+import chunkchain { ByteOrder, Chain, Chunk, DoesNotFit, Width }
 import ./helpers { chain_of, counts, flat, hex }
 
 test "integers go at either end, in either order" {
@@ -50,4 +50,58 @@ test "an integer reads back as it was written" (bits: u64, width: Width, order: 
 
 test "a refusal says what didn't fit" {
   expect "{DoesNotFit { value: -129, width: 1 }}" == "-129 doesn't fit in 1 byte"
+}
+
+test "a varint takes its shortest form" {
+  (value, bytes) = each(
+    (u64(0), "00"),
+    (127, "7F"),
+    (128, "80 01"),
+    (16_383, "FF 7F"),
+    (16_384, "80 80 01"),
+    (u64.max_value(), "FF FF FF FF FF FF FF FF FF 01"),
+  )
+  var chain = chain_of(["-"])
+  chain.append_varint(value)
+  chain.prepend_varint(value)
+  expect flat(chain) == hex("{bytes} 2D {bytes}") and chain.copied() == chain.size() - 1
+}
+
+test "a signed varint is zigzag" {
+  (value, bytes) = each(
+    (0, "00"),
+    (-1, "01"),
+    (1, "02"),
+    (-65, "81 01"),
+    (Int.max_value(), "FE FF FF FF FF FF FF FF FF 01"),
+    (Int.min_value(), "FF FF FF FF FF FF FF FF FF 01"),
+  )
+  var chain = chain_of(["-"])
+  chain.append_signed_varint(value)
+  chain.prepend_signed_varint(value)
+  expect flat(chain) == hex("{bytes} 2D {bytes}")
+}
+
+test "a message is built from the inside out, and what doesn't fit leaves it alone" {
+  var chain = chain_of(["hi"], copy_threshold: 256)
+  chain.append_varint(300)
+  chain.prepend_signed(-2, 3, :big)
+  chain.prepend_size(:varint)
+  expect flat(chain) == hex("07 FF FF FE 68 69 AC 02")
+
+  before = counts(chain)
+  expect chain.append_unsigned(256, 1, :big) fails DoesNotFit { value: 256, width: 1 }
+  expect chain.append_signed(128, 1, :big) fails DoesNotFit { value: 128, width: 1 }
+  expect chain.prepend_signed(-129, 1, :big) fails DoesNotFit { value: -129, width: 1 }
+  expect flat(chain) == hex("07 FF FF FE 68 69 AC 02") and counts(chain) == before
+}
+
+test "a size has to fit in its count" {
+  var chain = Chain()
+  chain.append(Chunk(List.filled(256, u8(7))))
+  expect chain.prepend_size(:fixed(1, :big)) fails DoesNotFit { value: 256, width: 1 }
+  expect flat(chain) == List.filled(256, u8(7)) and counts(chain) == (256, 256, 0)
+
+  chain.prepend_size(:fixed(3, :little))
+  expect chain.starts_with(hex("00 01 00 07")) and counts(chain) == (259, 259, 3)
 }
