@@ -17,11 +17,15 @@ import ./piece { Piece }
 import ./piece_list { PieceList }
 import ./piece_queue { Place }
 import ./policy
+import ./reader
 import ./scan
 
 pub type Chunk = chunk.Chunk
 pub type Policy = policy.Policy
 pub type HugeRatio = policy.HugeRatio
+pub type Reader = reader.Reader
+pub type ReadError = reader.ReadError
+pub type ReadErrorKind = reader.ReadErrorKind
 
 // A chain of `size` bytes was asked for `count`, which is negative or more than it has.
 pub data OutOfRange { count: Int, size: Size }

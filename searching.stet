@@ -90,6 +90,16 @@ pub fn Chain.starts_with(self, prefix: [u8]) -> Bool {
   rest.is_empty()
 }
 
+// Whether the bytes from start on are the expected ones, as far as they've arrived.
+internal fn Chain.agrees_with(self, expected: [u8], start: Size) -> Bool {
+  for index, byte in expected {
+    arrived = @get(start + index) else break
+    if arrived != byte { return false }
+  }
+
+  true
+}
+
 // The part of a piece that a search from `start` covers.
 inline fn bytes_from(pieces: PieceList, start: Place, index: Int) -> [u8] {
   offset = if index == start.index { start.offset } else { 0 }

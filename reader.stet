@@ -1,0 +1,94 @@
+// Reads a message's fields in order, from the front of a chain.
+
+pub module
+
+import leb128
+import ./chunkchain { ByteOrder, Chain, Width }
+
+// Only an incomplete field can be mended by more bytes.
+pub type ReadErrorKind = incomplete | too_long | malformed
+
+// A field couldn't be read. It starts `at` bytes into the message.
+pub data ReadError { kind: ReadErrorKind, at: Size }
+
+ReadError is Shown {
+  fn text(self) -> Text {
+    problem = match @kind {
+      :incomplete => "incomplete"
+      :too_long => "too long"
+      :malformed => "malformed"
+    }
+
+    "the field at byte {@at} is {problem}"
+  }
+}
+
+// A place in a chain, which it borrows and never changes. A read moves the place past its field, or
+// fails and leaves it where it was.
+pub unique type Reader { chain: read Chain, place: Size = 0 }
+  claim @place <= @chain.size()
+
+pub fn Reader.new(chain: Chain) -> Reader { Reader { chain } }
+
+// The number of bytes that have been read.
+pub fn Reader.place(self) -> Size { @place }
+
+// The number of bytes that have arrived and haven't been read. It's private so that a message can't
+// depend on how its bytes were cut into packets.
+fn Reader.unread(self) -> Size { @chain.size() - @place }
+
+fn Reader.error(self, kind: ReadErrorKind) -> ReadError { ReadError { kind, at: @place } }
+
+pub fn Reader.unsigned(edit self, width: Width, order: ByteOrder) -> u64 fails ReadError {
+  value = @chain.unsigned(@place, width, order) else fail @error(:incomplete)
+  @place += width
+  value
+}
+
+// Reads an integer in two's complement.
+pub fn Reader.signed(edit self, width: Width, order: ByteOrder) -> Int fails ReadError {
+  value = @chain.signed(@place, width, order) else fail @error(:incomplete)
+  @place += width
+  value
+}
+
+// Reads a varint, which may be padded. A tenth byte above 1 is malformed.
+pub fn Reader.varint(edit self) -> u64 fails ReadError {
+  (value, size) = @peek_varint()
+  @place += size
+  value
+}
+
+// Reads a varint in zigzag form, which counts 0, -1, 1, -2 and so on.
+pub fn Reader.signed_varint(edit self) -> Int fails ReadError { leb128.from_zigzag(@varint()) }
+
+// Returns the next varint and its size.
+fn Reader.peek_varint(self) -> (u64, Size) fails ReadError {
+  var gathered = [u8(0); leb128.max_size], size = 0
+  for index in 0..leb128.max_size {
+    gathered[index] = @chain.get(@place + index) else fail @error(:incomplete)
+    if gathered[index] < 0x80 { break }
+  }
+
+  value = leb128.read(gathered, edit size) else fail @error(:malformed)
+  (value, size)
+}
+
+// Returns the next count bytes, as a slice of the chain.
+pub fn Reader.bytes(edit self, count: Int) -> Chain fails ReadError {
+  start = @place
+  @skip(count)
+  @chain.slice(start, @place) else never
+}
+
+pub fn Reader.skip(edit self, count: Int) fails ReadError {
+  if count < 0 { fail @error(:malformed) }
+  if count > @unread() { fail @error(:incomplete) }
+  @place += count
+}
+
+// Passes over bytes that must come next. They're malformed as soon as one that has arrived differs.
+pub fn Reader.literal(edit self, expected: [u8]) fails ReadError {
+  if not @chain.agrees_with(expected, @place) { fail @error(:malformed) }
+  @skip(expected.size)
+}
