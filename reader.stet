@@ -3,7 +3,8 @@
 pub module
 
 import leb128
-import ./chunkchain { ByteOrder, Chain, Width }
+import ./chunkchain { ByteOrder, Chain, CountKind, Width }
+import ./matcher { Matcher }
 
 // Only an incomplete field can be mended by more bytes.
 pub type ReadErrorKind = incomplete | too_long | malformed
@@ -40,9 +41,13 @@ fn Reader.unread(self) -> Size { @chain.size() - @place }
 fn Reader.error(self, kind: ReadErrorKind) -> ReadError { ReadError { kind, at: @place } }
 
 pub fn Reader.unsigned(edit self, width: Width, order: ByteOrder) -> u64 fails ReadError {
-  value = @chain.unsigned(@place, width, order) else fail @error(:incomplete)
+  value = @peek_unsigned(width, order)
   @place += width
   value
+}
+
+fn Reader.peek_unsigned(self, width: Width, order: ByteOrder) -> u64 fails ReadError {
+  @chain.unsigned(@place, width, order) else fail @error(:incomplete)
 }
 
 // Reads an integer in two's complement.
@@ -91,4 +96,36 @@ pub fn Reader.skip(edit self, count: Int) fails ReadError {
 pub fn Reader.literal(edit self, expected: [u8]) fails ReadError {
   if not @chain.agrees_with(expected, @place) { fail @error(:malformed) }
   @skip(expected.size)
+}
+
+// Reads a count, and returns that many bytes. A count above the limit is too long, whether or not
+// any of those bytes have arrived.
+pub fn Reader.counted(edit self, kind: CountKind, limit: Int) -> Chain fails ReadError {
+  if limit < 0 { fail @error(:malformed) }
+  (count, count_size) = match kind {
+    :fixed(width, order) => (@peek_unsigned(width, order), width)
+    :varint => @peek_varint()
+  }
+
+  if count > u64(limit) { fail @error(:too_long) }
+  if Int(count) > @unread() - count_size { fail @error(:incomplete) }
+  @place += count_size
+  @bytes(Int(count))
+}
+
+// Returns the bytes before the first match of a delimiter, and passes over that too. The limit is
+// on the field alone, and no search goes further than it allows.
+pub fn Reader.delimited(edit self, delimiter: [u8], limit: Int) -> Chain fails ReadError {
+  if limit < 0 { fail @error(:malformed) }
+  if delimiter.is_empty() { return @bytes(0) }
+
+  reaches_limit = limit <= @unread() - delimiter.size
+  search_end = if reaches_limit { @place + limit + delimiter.size } else { @chain.size() }
+  var matcher = Matcher(delimiter)
+  match_end = @chain.feed(edit matcher, @place, search_end)
+    else fail @error(if reaches_limit { :too_long } else { :incomplete })
+
+  field = @bytes(match_end - delimiter.size - @place)
+  @place = match_end
+  field
 }

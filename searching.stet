@@ -56,21 +56,25 @@ fn Chain.find_across_seams(self, needle: [u8], first: Int) -> Int? {
   if needle.is_empty() { return first }
 
   var matcher = Matcher(needle)
-  place = @pieces.locate(first)
-  var position = first
-  for index in place.index..@pieces.count() {
-    invariant position == max(first, @pieces.bytes_before(index).size) and position <= @size()
-    invariant index == place.index or first < @pieces.bytes_before(index).size
-    invariant matcher.needle == needle and matcher.seen == @contents()[first..position]
+  (try @feed(edit matcher, first, @size())) - needle.size
+}
 
-    proof piece_list.piece_is_in_place(@pieces, index)
-    bytes = bytes_from(@pieces, place, index)
-    proof appears_in_part(@contents(), first, matcher.seen + bytes, needle)
-    if matcher.feed(bytes) is some(end) { return position + end - needle.size }
+// Gives a matcher the bytes in start..end, and returns the position at which its first match ends.
+// What it has already seen has to be the bytes just before start.
+internal fn Chain.feed(self, edit matcher: Matcher, start: Size, end: Size) -> Size? {
+  require start <= end <= @size()
+
+  if start == end { return none }
+
+  place = @pieces.locate(start)
+  var position = start
+  for index in place.index..@pieces.count() {
+    if position == end { break }
+    bytes = bytes_from(@pieces, place, index).first_items(end - position)
+    if matcher.feed(bytes) is some(offset) { return position + offset }
     position += bytes.size
   }
 
-  proof appears_in_part(@contents(), first, matcher.seen, needle)
   none
 }
 

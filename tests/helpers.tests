@@ -37,3 +37,6 @@ pub fn counts(chain: Chain) -> (Int, Int, Int) { (chain.size(), chain.retained()
 pub fn hex(text: Str) -> List<u8> {
   codec.from_hex(text.replace(" ", "")) else panic("it isn't hex")
 }
+
+// A test that uses this runs with no seam, and again with one after every byte.
+pub fn arrived(bytes: [u8]) -> Chain { cut_up(bytes, seams: each(0, -1)) }

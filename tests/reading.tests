@@ -1,8 +1,5 @@
 import chunkchain { ByteOrder, Chain, ReadError, ReadErrorKind, Reader, Width }
-import ./helpers { chain_of, counts, cut_up, flat, hex, shown }
-
-// Each test that uses this runs with no seam, and with one after every byte.
-fn arrived(bytes: [u8]) -> Chain { cut_up(bytes, seams: each(0, -1)) }
+import ./helpers { arrived, chain_of, counts, flat, hex, shown }
 
 const nine_ff = "FF FF FF FF FF FF FF FF FF"
 
