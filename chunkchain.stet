@@ -12,6 +12,7 @@ import leb128
 import ./chunk
 import ./copier { Copier }
 import ./home
+import ./inbox
 import ./matcher { Matcher }
 import ./piece { Piece }
 import ./piece_list { PieceList }
@@ -23,6 +24,7 @@ import ./scan
 pub type Chunk = chunk.Chunk
 pub type Policy = policy.Policy
 pub type HugeRatio = policy.HugeRatio
+pub type Inbox<Message: Owned> = inbox.Inbox<Message>
 pub type Reader = reader.Reader
 pub type ReadError = reader.ReadError
 pub type ReadErrorKind = reader.ReadErrorKind

@@ -1,0 +1,89 @@
+import chunkchain { Chain, Chunk, Inbox, Policy, ReadError, Reader }
+import ./helpers { chain_of, chunk_of, counts, flat, hex, shown }
+
+fn reading(edit reader: Reader) -> (Int, u64, Chain) {
+  reader.literal([0xca, 0xfe])
+  (reader.signed(2, :little), reader.varint(), reader.counted(:fixed(1, :big), 3))
+}
+
+fn ended_by(edit reader: Reader, delimiter: [u8], limit: Int) -> Chain {
+  reader.delimited(delimiter, limit)
+}
+
+fn frame(edit reader: Reader) -> Chain { reader.counted(:varint, 100_000) }
+
+test "a message that arrives a byte at a time is left alone until it's whole" {
+  bytes = hex("CA FE FE FF AC 02 03 61 62 63")
+  var inbox = Inbox(reading)
+  for index, start in [0, 2, 2, 4, 4, 6, 6, 6, 6] {
+    inbox.append(Chunk([bytes[index]]))
+    expect inbox.read() fails ReadError { kind: :incomplete, at } and at == start
+    inbox.accept()
+    expect flat(inbox.chain) == bytes[..index + 1]
+  }
+
+  inbox.append(Chunk([bytes[9]]))
+  (signed, unsigned, field) = inbox.read()
+  expect signed == -2 and unsigned == 300 and flat(inbox.chain) == bytes
+  inbox.accept()
+  expect inbox.chain.is_empty() and shown(field) == "abc"
+
+  inbox.append(Chunk([0x99]))
+  expect inbox.read() fails ReadError { kind: :malformed, at: 0 }
+  expect inbox.next() fails ReadError { kind: :malformed, at: 0 }
+  inbox.accept()
+  expect flat(inbox.chain) == [0x99]
+}
+
+test "accepting removes just the bytes that were read, and only once" {
+  var inbox = Inbox(ended_by(_, "\r\n", 4), chain_of(["abcd\r\nx"], copy_threshold: 256))
+  expect shown(inbox.read()) == "abcd"
+  inbox.append_copy("yz123")
+  for _ in 0..2 { inbox.accept() }
+  expect shown(inbox.chain) == "xyz123"
+}
+
+test "backing out leaves the counts alone, and a large field is never copied" {
+  var chain = Chain()
+  chain.append(Chunk(List.filled(100_000, u8(7))))
+  chain.prepend_size(:varint)
+  expect chain.starts_with(hex("A0 8D 06")) and counts(chain) == (100_003, 100_003, 3)
+
+  var inbox = Inbox(frame, chain)
+  expect inbox.read().size() == 100_000
+  inbox.back_out()
+  inbox.accept()
+  expect counts(inbox.chain) == (100_003, 100_003, 3)
+
+  field = inbox.read()
+  inbox.accept()
+  expect counts(inbox.chain) == (0, 0, 3) and counts(field) == (100_000, 100_000, 0)
+}
+
+test "a chain that's changed between tries is read afresh" {
+  line = ended_by(_, "\n", 100)
+  var inbox = Inbox(line, chain_of(["abcdef"], copy_threshold: 256))
+  expect inbox.read() fails ReadError { kind: :incomplete, at: 0 }
+  inbox.back_out()
+
+  var chain = inbox.take_chain()
+  chain.drop_back(4)
+  chain.append(chunk_of("\nxyzw"))
+  if each(true, false) { inbox = Inbox(line, chain) } else { inbox.append_chain(chain) }
+  expect shown(inbox.read()) == "ab"
+  inbox.accept()
+  expect shown(inbox.chain) == "xyzw"
+}
+
+test "the rest of a stream can be read in another format" {
+  var inbox = Inbox(ended_by(_, "\n", 100), Chain(Policy { copy_threshold: 0 }))
+  inbox.append_copy("one\ntwo\nthree;")
+  expect shown(try inbox.next()) == "one" and shown(inbox.read()) == "two"
+
+  var rest = Inbox(ended_by(_, ";", 100), inbox.take_chain())
+  expect shown(try rest.next()) == "two\nthree" and rest.next() is none
+
+  for part in ["a", "b"] { inbox.append_copy(part) }
+  inbox.accept()
+  expect shown(inbox.chain) == "a|b"
+}
