@@ -1,0 +1,125 @@
+// Cuts streams into packets. Every try has to give what the plain version reads from the bytes that
+// have arrived, and the whole stream has to give the same messages however it's cut.
+
+import chunkchain { ByteOrder, Chain, Chunk, CountKind, Inbox, Policy, Reader }
+import random
+import ./helpers { counts, flat }
+import ./plain_fields { Field, Outcome, Rule, Value, read_message }
+
+fn read_value(edit reader: Reader, field: Field) -> Value {
+  match field {
+    :unsigned(width, order) => return :number(reader.unsigned(width, order))
+    :signed(width, order) => return :number(reader.signed(width, order))
+    :varint => return :number(reader.varint())
+    :signed_varint => return :number(reader.signed_varint())
+    :bytes(count) => return :bytes(flat(reader.bytes(count)))
+    :counted(kind, limit) => return :bytes(flat(reader.counted(kind, limit)))
+    :delimited(delimiter, limit) => return :bytes(flat(reader.delimited(delimiter, limit)))
+    :skip(count) => reader.skip(count)
+    :literal(expected) => reader.literal(expected)
+  }
+
+  :nothing
+}
+
+fn read_values(edit reader: Reader, rules: [Rule]) -> Outcome {
+  var values = List<Value>()
+  for rule in rules {
+    values.push(read_value(edit reader, rule.field) catch error {
+      if not rule.is_optional { fail error }
+      Value.failed(error)
+    })
+  }
+
+  :message(values, reader.place())
+}
+
+// Returns the stream's messages, and then the failure that it ends with. An empty message ends it
+// too. Each packet is added in one of three ways, and has at most max_packet bytes.
+fn receive(stream: [u8], rules: [Rule], max_packet: Size, edit rng: random.Rng) -> List<Outcome> {
+  policy = Policy { copy_threshold: rng.below(3) * rng.below(9), huge_ratio: 3 }
+  var inbox = Inbox(read_values(_, rules), Chain(policy)), outcomes = List<Outcome>()
+  var consumed = 0, sent = 0
+  loop {
+    before = counts(inbox.chain)
+    outcome = inbox.read() catch error { Outcome.failed(error) }
+    expect outcome == read_message(stream[consumed..sent], rules)
+    expect flat(inbox.chain) == stream[consumed..sent] and counts(inbox.chain) == before
+
+    if rng.below(4) == 0 {
+      inbox.back_out()
+      if rng.below(2) == 0 { inbox.accept() }
+    } else if outcome is :message(_, size) and size > 0 {
+      inbox.accept()
+      consumed += size
+      outcomes.push(outcome)
+    } else if sent < stream.size {
+      packet = stream[sent..].first_items(rng.below(max_packet + 1))
+      add_packet(edit inbox, packet, edit rng)
+      sent += packet.size
+    } else {
+      return outcomes + [outcome]
+    }
+  }
+}
+
+fn add_packet(edit inbox: Inbox<Outcome>, packet: [u8], edit rng: random.Rng) {
+  match rng.below(3) {
+    0 => inbox.append(Chunk(packet))
+    1 => inbox.append_copy(packet)
+    else => {
+      var parts = Chain(Policy { copy_threshold: 0 })
+      for part in packet.chunks(2) { parts.append_copy(part) }
+      inbox.append_chain(parts)
+    }
+  }
+}
+
+fn check_stream(stream: [u8], rules: [Rule], edit rng: random.Rng) {
+  whole = receive(stream, rules, 10 * stream.size, edit rng)
+  for max_packet in [1, 3, 12] {
+    outcomes = receive(stream, rules, max_packet, edit rng)
+
+    // A format that goes on past an incomplete field has chosen to depend on what's arrived.
+    if not rules.any(rule => rule.is_optional) { expect outcomes == whole }
+  }
+}
+
+test "any bytes, in any format" (stream: List<u8>, rules: List<Rule>, seed: u8) with chunkchain {
+  var rng = random.new(seed)
+  check_stream(stream, rules, edit rng)
+}
+
+// With so few different bytes, counts are often within their limits and delimiters often match.
+fn likely_bytes(edit rng: random.Rng, size: Size) -> List<u8> {
+  common: [u8; 8] = [0, 0, 0, 1, 1, 1, 3, 0x80]
+  List.filled_by(size, _ => common[rng.below(common.size)])
+}
+
+fn likely_field(edit rng: random.Rng) -> Field {
+  (width, order) = (1 + rng.below(2) * rng.below(8), ByteOrder.all[rng.below(2)])
+  (count, limit) = (rng.below(20) - 1, rng.below(60) - 1)
+  kind: CountKind = if rng.below(2) == 0 { :varint } else { :fixed(width, order) }
+  match rng.below(12) {
+    0 => :unsigned(width, order)
+    1 => :signed(width, order)
+    2 => :varint
+    3 => :signed_varint
+    4 => :bytes(count)
+    5 => :skip(count)
+    6 => :literal(likely_bytes(edit rng, rng.below(4)))
+    7 | 8 => :counted(kind, limit)
+    else => :delimited(likely_bytes(edit rng, rng.below(5)), limit)
+  }
+}
+
+test "streams that often hold several messages" (seed: u16) with chunkchain {
+  var rng = random.new(seed)
+  for _ in 0..5 {
+    rules = List.filled_by(1 + rng.below(4), _ => {
+      Rule { field: likely_field(edit rng), is_optional: rng.below(8) == 0 }
+    })
+
+    check_stream(likely_bytes(edit rng, 80), rules, edit rng)
+  }
+}

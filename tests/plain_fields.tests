@@ -1,0 +1,110 @@
+// The plain version of reading a message, from one flat array. It remembers nothing between tries,
+// and shares no code with the real one.
+
+import chunkchain { ByteOrder, CountKind, ReadError, ReadErrorKind, Width }
+
+pub type Field =
+  | unsigned(Width, ByteOrder)
+  | signed(Width, ByteOrder)
+  | varint
+  | signed_varint
+  | bytes(Int)
+  | skip(Int)
+  | literal(List<u8>)
+  | counted(CountKind, Int)
+  | delimited(List<u8>, Int)
+
+// A message goes on past an optional field that fails, even if it's only incomplete.
+pub data Rule { field: Field, is_optional: Bool }
+
+pub type Value = number(i128) | bytes(List<u8>) | nothing | failed(ReadError)
+
+pub type Outcome = message(List<Value>, Size) | failed(ReadError)
+
+pub fn read_message(bytes: [u8], rules: [Rule]) -> Outcome {
+  var values = List<Value>(), place = 0
+  for rule in rules {
+    (value, size) = read_field(bytes[place..], rule.field) catch kind {
+      error = ReadError { kind, at: place }
+      if not rule.is_optional { return :failed(error) }
+      (Value.failed(error), 0)
+    }
+
+    values.push(value)
+    place += size
+  }
+
+  :message(values, place)
+}
+
+// Returns the field's value and the number of bytes that it takes.
+fn read_field(rest: [u8], field: Field) -> (Value, Int) fails ReadErrorKind {
+  match field {
+    :unsigned(width, order) => (:number(unsigned(rest, width, order)), width)
+    :signed(width, order) => {
+      (number, range) = (unsigned(rest, width, order), i128(1) << (8 * width))
+      (:number(if number < range / 2 { number } else { number - range }), width)
+    }
+    :varint => {
+      (number, size) = varint(rest)
+      (:number(number), size)
+    }
+    :signed_varint => {
+      (number, size) = varint(rest)
+      (:number(if number % 2 == 0 { number / 2 } else { -(number + 1) / 2 }), size)
+    }
+    :bytes(count) => (:bytes(first(rest, count)), count)
+    :skip(count) => (:nothing, first(rest, count).size)
+    :literal(expected) => {
+      if not expected.starts_with(rest.first_items(expected.size)) { fail :malformed }
+      (:nothing, first(rest, expected.size).size)
+    }
+    :counted(kind, limit) => counted(rest, kind, limit)
+    :delimited(delimiter, limit) => delimited(rest, delimiter, limit)
+  }
+}
+
+fn first(rest: [u8], count: Int) -> [u8] fails ReadErrorKind {
+  if count < 0 { fail :malformed }
+  rest.slice(0, count) else fail :incomplete
+}
+
+fn unsigned(rest: [u8], width: Width, order: ByteOrder) -> i128 fails ReadErrorKind {
+  var number: i128 = 0
+  for index, byte in first(rest, width) {
+    number += i128(byte) << (8 * if order is :little { index } else { width - 1 - index })
+  }
+
+  number
+}
+
+fn varint(rest: [u8]) -> (i128, Int) fails ReadErrorKind {
+  var number: i128 = 0
+  for index, byte in rest {
+    if index == 9 and byte > 1 { fail :malformed }
+    number += i128(byte % 128) << (7 * index)
+    if byte < 128 { return (number, index + 1) }
+  }
+
+  fail :incomplete
+}
+
+fn counted(rest: [u8], kind: CountKind, limit: Int) -> (Value, Int) fails ReadErrorKind {
+  if limit < 0 { fail :malformed }
+  (count, size) = match kind {
+    :fixed(width, order) => (unsigned(rest, width, order), Int(width))
+    :varint => varint(rest)
+  }
+
+  if count > limit { fail :too_long }
+  (:bytes(first(rest[size..], Int(count))), size + Int(count))
+}
+
+fn delimited(rest: [u8], delimiter: [u8], limit: Int) -> (Value, Int) fails ReadErrorKind {
+  if limit < 0 { fail :malformed }
+  for size in 0..=min(limit, rest.size) {
+    if rest[size..].starts_with(delimiter) { return (:bytes(rest[..size]), size + delimiter.size) }
+  }
+
+  fail if rest.size - delimiter.size >= limit { :too_long } else { :incomplete }
+}
