@@ -8,15 +8,17 @@ part proofs/matcher
 // How far the needle moves on after a mismatch.
 type Shift = Size where it > 0
 
+// It borrows nothing, so it can be kept until more bytes arrive. Each call is given the needle.
 pub type Matcher {
-  pub readonly needle: [u8],
+  pub readonly needle: ProofOnly<List<u8>>,
   // The size of the longest start of the needle that the bytes so far end with.
   matched: Size = 0,
   // It's built at the first seam, so a search that ends in its first piece doesn't allocate.
   shifts: List<Shift> = [],
   // The pieces that have been searched in vain.
   pub readonly seen: ProofOnly<List<u8>> = proof_only([]),
-} where matched < needle.size
+}
+  claim @matched < @needle.size
   claim is_longest_overlap(@seen, 0, @seen.size, @needle, @matched)
   claim if @shifts.size == 0 { @matched == 0 } else { are_shifts(@shifts, @needle, @needle.size) }
   claim every at in 0..@seen.size { not appears_at(@seen, @needle, at) }
@@ -24,16 +26,17 @@ pub type Matcher {
 pub fn Matcher.new(needle: [u8]) -> Matcher {
   require needle.size > 0
 
-  Matcher { needle }
+  Matcher { needle: proof_only(needle) }
 }
 
 // Searches the next piece, and returns the offset in it at which the first match ends. A matcher
 // that has found its match isn't to be fed again.
-pub fn Matcher.feed(edit self, bytes: [u8]) -> Size? {
+pub fn Matcher.feed(edit self, needle: [u8], bytes: [u8]) -> Size? {
+  proved require needle == @needle
   spec text = old @seen + bytes
   claim @needle == old @needle
   claim if result is some(end) {
-    end <= bytes.size and is_first_match(text, @needle, old @seen.size + end - @needle.size)
+    end <= bytes.size and is_first_match(text, needle, old @seen.size + end - needle.size)
   } else {
     @seen == text
   }
@@ -42,9 +45,9 @@ pub fn Matcher.feed(edit self, bytes: [u8]) -> Size? {
   var at = 0, matched = @matched
   while matched > at {
     // No longer partial match has been missed, and nor has a whole one.
-    invariant is_longest_overlap(text, 0, @seen.size + at, @needle, matched)
-    invariant every start in 0..@seen.size + at - @needle.size + 1 {
-      not appears_at(text, @needle, start)
+    invariant is_longest_overlap(text, 0, @seen.size + at, needle, matched)
+    invariant every start in 0..@seen.size + at - needle.size + 1 {
+      not appears_at(text, needle, start)
     }
 
     decreases bytes.size - at
@@ -54,30 +57,30 @@ pub fn Matcher.feed(edit self, bytes: [u8]) -> Size? {
       return none
     }
 
-    proof step_keeps_longest(text, 0, @seen.size + at, @needle, matched)
-    matched = extended(@needle, @shifts, matched, bytes[at])
+    proof step_keeps_longest(text, 0, @seen.size + at, needle, matched)
+    matched = extended(needle, @shifts, matched, bytes[at])
     at += 1
-    if matched == @needle.size { return at }
+    if matched == needle.size { return at }
   }
 
-  prove every start in 0..@seen.size { not appears_at(text, @needle, start) } by {
-    no_match_before_overlap(text, @seen.size + at, @needle, matched, start)
+  prove every start in 0..@seen.size { not appears_at(text, needle, start) } by {
+    no_match_before_overlap(text, @seen.size + at, needle, matched, start)
   }
 
-  if bytes.find_bytes(@needle) is some(start) { return start + @needle.size }
+  if bytes.find_bytes(needle) is some(start) { return start + needle.size }
 
   // A match may still begin in the last few bytes.
-  if @shifts.is_empty() { @shifts = shifts_of(@needle) }
-  tail_start = max(bytes.size - @needle.size + 1, 0)
+  if @shifts.is_empty() { @shifts = shifts_of(needle) }
+  tail_start = max(bytes.size - needle.size + 1, 0)
   spec tail = @seen.size + tail_start
   spec followed = matched
   matched = 0
   for index in tail_start..bytes.size {
-    proof step_keeps_longest(text, tail, @seen.size + index, @needle, matched)
-    matched = extended(@needle, @shifts, matched, bytes[index])
+    proof step_keeps_longest(text, tail, @seen.size + index, needle, matched)
+    matched = extended(needle, @shifts, matched, bytes[index])
   }
 
-  proof tail_is_enough(text, @seen.size + at, tail, @needle, followed, matched)
+  proof tail_is_enough(text, @seen.size + at, tail, needle, followed, matched)
   (@matched, @seen) = (matched, proof_only(text))
   none
 }

@@ -122,7 +122,7 @@ pub fn Reader.delimited(edit self, delimiter: [u8], limit: Int) -> Chain fails R
   reaches_limit = limit <= @unread() - delimiter.size
   search_end = if reaches_limit { @place + limit + delimiter.size } else { @chain.size() }
   var matcher = Matcher(delimiter)
-  match_end = @chain.feed(edit matcher, @place, search_end)
+  match_end = @chain.feed(edit matcher, delimiter, @place, search_end)
     else fail @error(if reaches_limit { :too_long } else { :incomplete })
 
   field = @bytes(match_end - delimiter.size - @place)

@@ -56,13 +56,14 @@ fn Chain.find_across_seams(self, needle: [u8], first: Int) -> Int? {
   if needle.is_empty() { return first }
 
   var matcher = Matcher(needle)
-  (try @feed(edit matcher, first, @size())) - needle.size
+  (try @feed(edit matcher, needle, first, @size())) - needle.size
 }
 
 // Gives a matcher the bytes in start..end, and returns the position at which its first match ends.
 // What it has already seen has to be the bytes just before start.
-internal fn Chain.feed(self, edit matcher: Matcher, start: Size, end: Size) -> Size? {
+internal fn Chain.feed(self, edit matcher: Matcher, needle: [u8], start: Size, end: Size) -> Size? {
   require start <= end <= @size()
+  proved require needle == matcher.needle
 
   if start == end { return none }
 
@@ -71,7 +72,7 @@ internal fn Chain.feed(self, edit matcher: Matcher, start: Size, end: Size) -> S
   for index in place.index..@pieces.count() {
     if position == end { break }
     bytes = bytes_from(@pieces, place, index).first_items(end - position)
-    if matcher.feed(bytes) is some(offset) { return position + offset }
+    if matcher.feed(needle, bytes) is some(offset) { return position + offset }
     position += bytes.size
   }
 
