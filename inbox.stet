@@ -1,18 +1,29 @@
 // Collects what arrives from a peer, and takes whole messages off its front.
+//
+// Running a format after every packet would slice and search its earlier fields each time. But a
+// format is a stored function, whose answer depends only on its reads, and between tries the chain
+// only grows. So a try that failed would fail the same way until one of its incomplete reads gets
+// what it was waiting for, and the format isn't run again until then.
 
 pub module
 
 import ./chunkchain { Chain, Chunk }
 import ./reader { ReadError, Reader }
+import ./shortfall { Shortfall }
+
+type LastTry =
+  // There's been none, or its message has been accepted or backed out of.
+  | settled
+  | read(Size)
+  | failed(ReadError, List<Shortfall>)
 
 // A chain, and the format of the messages in it. A format is a function that reads one message.
 pub unique type Inbox<Message: Owned> {
   format: fn(edit Reader) -> Message fails ReadError,
   pub readonly chain: Chain,
-  // The size of the message that's been read, and neither accepted nor backed out of.
-  read_size: Size = 0,
+  last_try: LastTry = :settled,
 }
-  claim @read_size <= @chain.size()
+  claim if @last_try is :read(size) { size <= @chain.size() }
 
 pub fn Inbox.new(
   take format: fn(edit Reader) -> Message fails ReadError,
@@ -29,22 +40,49 @@ pub fn Inbox.append_chain(edit self, take other: Chain) uses Random { @chain.app
 
 // Tries to read the first message, and leaves it in the chain.
 pub fn Inbox.read(edit self) -> Message fails ReadError {
-  @read_size = 0
+  if edit @last_try is :failed(error, shortfalls) and all_remain(edit shortfalls, @chain) {
+    fail error
+  }
+
   var fields = Reader(@chain)
-  message = @format(edit fields)
-  @read_size = fields.place()
+  message = @format(edit fields) catch reported {
+    shortfalls = fields.into_shortfalls()
+    error = final_error(reported, shortfalls)
+    @last_try = :failed(error, shortfalls)
+    fail error
+  }
+
+  @last_try = :read(fields.place())
   message
+}
+
+fn all_remain(edit shortfalls: List<Shortfall>, chain: Chain) -> Bool {
+  for edit awaited in shortfalls {
+    if not awaited.remains(chain) { return false }
+  }
+
+  true
+}
+
+// A format may read inside one of its fields, with a reader of its own. If that runs out of bytes,
+// no packet can mend it, and to call it incomplete would have the user wait for ever.
+fn final_error(reported: ReadError, shortfalls: [Shortfall]) -> ReadError {
+  is_hopeless = reported.kind is :incomplete and shortfalls.is_empty()
+  if is_hopeless { ReadError { ..reported, kind: :malformed } } else { reported }
 }
 
 // Removes the message that the last `read` returned. It does nothing if that read failed, or if its
 // message has been accepted or backed out of.
 pub fn Inbox.accept(edit self) {
-  @chain.advance(@read_size) catch _ { never }
-  @read_size = 0
+  :read(size) = @last_try else return
+  @chain.advance(size) catch _ { never }
+  @last_try = :settled
 }
 
 // Leaves the message that was read where it is, so that `accept` won't remove it.
-pub fn Inbox.back_out(edit self) { @read_size = 0 }
+pub fn Inbox.back_out(edit self) {
+  if @last_try is :read(_) { @last_try = :settled }
+}
 
 // Reads and accepts the first message, or returns none if it's incomplete.
 pub fn Inbox.next(edit self) -> Message? fails ReadError {
@@ -56,7 +94,7 @@ pub fn Inbox.next(edit self) -> Message? fails ReadError {
 // Backs out, and hands over the chain, so that it can be changed or read in another format. The
 // inbox is left with an empty one that has the same policy.
 pub fn Inbox.take_chain(edit self) -> Chain {
-  @read_size = 0
+  @last_try = :settled
   empty = @chain.slice(0, 0) else never
   replace(edit @chain, empty)
 }

@@ -5,6 +5,7 @@ pub module
 import leb128
 import ./chunkchain { ByteOrder, Chain, CountKind, Width }
 import ./matcher { Matcher }
+import ./shortfall { Shortfall, Watch }
 
 // Only an incomplete field can be mended by more bytes.
 pub type ReadErrorKind = incomplete | too_long | malformed
@@ -25,8 +26,14 @@ ReadError is Shown {
 }
 
 // A place in a chain, which it borrows and never changes. A read moves the place past its field, or
-// fails and leaves it where it was.
-pub unique type Reader { chain: read Chain, place: Size = 0 }
+// fails and leaves it where it was. It's unique so that a copy can't hide a shortfall from an
+// inbox.
+pub unique type Reader {
+  chain: read Chain,
+  place: Size = 0,
+  // There's one for each read that has been incomplete.
+  shortfalls: List<Shortfall> = [],
+}
   claim @place <= @chain.size()
 
 pub fn Reader.new(chain: Chain) -> Reader { Reader { chain } }
@@ -40,19 +47,27 @@ fn Reader.unread(self) -> Size { @chain.size() - @place }
 
 fn Reader.error(self, kind: ReadErrorKind) -> ReadError { ReadError { kind, at: @place } }
 
+// Notes that the next field is incomplete until it has `size` bytes, or what's watched for arrives.
+fn Reader.incomplete(edit self, size: i128, take watch: Watch = :nothing) -> ReadError {
+  @shortfalls.push(Shortfall { checked: @chain.size(), enough: size + @place, watch })
+  @error(:incomplete)
+}
+
+internal fn Reader.into_shortfalls(take self) -> List<Shortfall> { take @shortfalls }
+
 pub fn Reader.unsigned(edit self, width: Width, order: ByteOrder) -> u64 fails ReadError {
   value = @peek_unsigned(width, order)
   @place += width
   value
 }
 
-fn Reader.peek_unsigned(self, width: Width, order: ByteOrder) -> u64 fails ReadError {
-  @chain.unsigned(@place, width, order) else fail @error(:incomplete)
+fn Reader.peek_unsigned(edit self, width: Width, order: ByteOrder) -> u64 fails ReadError {
+  @chain.unsigned(@place, width, order) else fail @incomplete(width)
 }
 
 // Reads an integer in two's complement.
 pub fn Reader.signed(edit self, width: Width, order: ByteOrder) -> Int fails ReadError {
-  value = @chain.signed(@place, width, order) else fail @error(:incomplete)
+  value = @chain.signed(@place, width, order) else fail @incomplete(width)
   @place += width
   value
 }
@@ -68,10 +83,10 @@ pub fn Reader.varint(edit self) -> u64 fails ReadError {
 pub fn Reader.signed_varint(edit self) -> Int fails ReadError { leb128.from_zigzag(@varint()) }
 
 // Returns the next varint and its size.
-fn Reader.peek_varint(self) -> (u64, Size) fails ReadError {
+fn Reader.peek_varint(edit self) -> (u64, Size) fails ReadError {
   var gathered = [u8(0); leb128.max_size], size = 0
   for index in 0..leb128.max_size {
-    gathered[index] = @chain.get(@place + index) else fail @error(:incomplete)
+    gathered[index] = @chain.get(@place + index) else fail @incomplete(index + 1)
     if gathered[index] < 0x80 { break }
   }
 
@@ -88,14 +103,15 @@ pub fn Reader.bytes(edit self, count: Int) -> Chain fails ReadError {
 
 pub fn Reader.skip(edit self, count: Int) fails ReadError {
   if count < 0 { fail @error(:malformed) }
-  if count > @unread() { fail @error(:incomplete) }
+  if count > @unread() { fail @incomplete(count) }
   @place += count
 }
 
 // Passes over bytes that must come next. They're malformed as soon as one that has arrived differs.
 pub fn Reader.literal(edit self, expected: [u8]) fails ReadError {
   if not @chain.agrees_with(expected, @place) { fail @error(:malformed) }
-  @skip(expected.size)
+  if expected.size > @unread() { fail @incomplete(expected.size, :mismatch(expected, @place)) }
+  @place += expected.size
 }
 
 // Reads a count, and returns that many bytes. A count above the limit is too long, whether or not
@@ -108,7 +124,7 @@ pub fn Reader.counted(edit self, kind: CountKind, limit: Int) -> Chain fails Rea
   }
 
   if count > u64(limit) { fail @error(:too_long) }
-  if Int(count) > @unread() - count_size { fail @error(:incomplete) }
+  if Int(count) > @unread() - count_size { fail @incomplete(i128(count) + count_size) }
   @place += count_size
   @bytes(Int(count))
 }
@@ -119,11 +135,13 @@ pub fn Reader.delimited(edit self, delimiter: [u8], limit: Int) -> Chain fails R
   if limit < 0 { fail @error(:malformed) }
   if delimiter.is_empty() { return @bytes(0) }
 
-  reaches_limit = limit <= @unread() - delimiter.size
-  search_end = if reaches_limit { @place + limit + delimiter.size } else { @chain.size() }
-  var matcher = Matcher(delimiter)
-  match_end = @chain.feed(edit matcher, delimiter, @place, search_end)
-    else fail @error(if reaches_limit { :too_long } else { :incomplete })
+  window = i128(limit) + delimiter.size
+  var search = Matcher(delimiter)
+  search_end = @place + Int(min(window, @unread()))
+  match_end = @chain.feed(edit search, delimiter, @place, search_end) else {
+    if window <= @unread() { fail @error(:too_long) }
+    fail @incomplete(window, :delimiter(delimiter, search))
+  }
 
   field = @bytes(match_end - delimiter.size - @place)
   @place = match_end

@@ -1,5 +1,6 @@
 import chunkchain { Chain, Chunk, Inbox, Policy, ReadError, Reader }
-import ./helpers { chain_of, chunk_of, counts, flat, hex, shown }
+import sim
+import ./helpers { chain_of, chunk_of, counts, cut_up, flat, hex, shown }
 
 fn reading(edit reader: Reader) -> (Int, u64, Chain) {
   reader.literal([0xca, 0xfe])
@@ -86,4 +87,44 @@ test "the rest of a stream can be read in another format" {
   for part in ["a", "b"] { inbox.append_copy(part) }
   inbox.accept()
   expect shown(inbox.chain) == "a|b"
+}
+
+fn nested(edit reader: Reader) -> u64 {
+  body = reader.counted(:varint, 100)
+  var inner = Reader(body)
+  inner.skip(1)
+  inner.unsigned(2, :big)
+}
+
+test "a whole field that's too short for what's inside it is malformed, and isn't waited for" {
+  var inbox = Inbox(nested)
+  inbox.append_copy(hex("03 00 01 02 02 00"))
+  expect inbox.next() == 0x0102 and inbox.next() is none
+  inbox.append_copy(hex("01 02 03"))
+  expect inbox.next() fails ReadError { kind: :malformed, at: 1 }
+}
+
+fn body_and_trailer(edit reader: Reader, trailer: Trailer) -> Chain {
+  body = reader.bytes(1000)
+  match trailer {
+    :skipped => reader.skip(100)
+    :counted => _ = reader.counted(:varint, 200)
+    :literal => reader.literal("x".repeat(100))
+    :delimited => _ = reader.delimited("xxxy", 200)
+  }
+
+  body
+}
+
+type Trailer = skipped | counted | literal | delimited
+
+// Slicing the body would allocate, since it has many pieces.
+test "a try that's still incomplete doesn't read the earlier fields again" {
+  var inbox = Inbox(body_and_trailer(_, each(Trailer.all)), cut_up("x".repeat(1001), seams: -1))
+  expect inbox.next() is none
+  for _ in 0..90 {
+    inbox.append_copy("x")
+    inbox.back_out()
+    expect sim.bytes_allocated(() => _ = inbox.next()) == 0
+  }
 }

@@ -1,0 +1,98 @@
+// Receives long messages in small packets, with a try after each. If a try went back over what had
+// already arrived, each of these would take from minutes to days.
+
+import chunkchain { Chain, Chunk, Inbox, ReadError, Reader }
+
+const mebibyte = 1 << 20
+
+fn check(holds: Bool, what: Str) {
+  if not holds {
+    Log.line("failed: {what}")
+    panic("a check failed")
+  }
+}
+
+// Returns the message, which has to be incomplete until the last packet.
+fn receive<Message: Owned>(edit inbox: Inbox<Message>, stream: [u8], packet_size: Size) -> Message {
+  for packet in stream.chunks(packet_size) {
+    check(inbox.next() is none, "a try before the last packet")
+    inbox.append(Chunk(packet))
+  }
+
+  message = inbox.next() else panic("the message is still incomplete")
+  check(inbox.chain.is_empty(), "what's left after the message")
+  message
+}
+
+fn filler(size: Size) -> List<u8> { List.filled(size, u8('x')) }
+
+fn is_filler(field: Chain, size: Size) -> Bool {
+  field.size() == size
+    and field.slices(field.piece_count()).all(bytes => bytes.all(byte => byte == 'x'))
+}
+
+const terminator = "\r\n.\r\n"
+
+fn two_fields(edit reader: Reader) -> (Chain, Chain) {
+  (reader.delimited(terminator, 64 * mebibyte), reader.delimited(terminator, 64 * mebibyte))
+}
+
+fn time_two_fields(size: Size, packet_size: Size) -> Duration {
+  stream = concat([filler(size), terminator, filler(size), terminator])
+  var inbox = Inbox(two_fields)
+  start = Clock.monotonic()
+  (first, second) = receive(edit inbox, stream, packet_size)
+  elapsed = Clock.monotonic() - start
+  check(is_filler(first, size) and is_filler(second, size), "the two fields")
+  elapsed
+}
+
+// Linear work takes 16 times as long for the longest fields, and quadratic work 256 times. The best
+// of three runs leaves out the machine's pauses.
+fn time_grows_with_size() {
+  times = [4, 16, 32, 64].map(size => {
+    best = List.filled_by(3, _ => time_two_fields(size * mebibyte, 1460)).min() else never
+    Console.print("two fields of {size} MiB: {best}")
+    best
+  })
+
+  check(times[3] < times[0] * 100, "the time for the longest fields")
+}
+
+fn every_long_kind(edit reader: Reader, marker: [u8]) -> List<Chain> {
+  counted = reader.counted(:fixed(4, :big), mebibyte)
+  taken = reader.bytes(mebibyte)
+  reader.literal(marker)
+  [counted, taken, reader.delimited(marker, mebibyte)]
+}
+
+// The marker is long too, and nearly matches at every byte.
+fn a_byte_at_a_time() {
+  body = filler(mebibyte)
+  marker = concat([body, "y"])
+  var inbox = Inbox(every_long_kind(_, marker))
+  stream = concat([u32(mebibyte).be_bytes(), body, body, marker, body, marker])
+  for field in receive(edit inbox, stream, 1) { check(is_filler(field, mebibyte), "a field") }
+}
+
+fn short_line(edit reader: Reader) -> Chain? {
+  reader.delimited("\n", 10) catch ReadError { kind: :too_long, .. } {
+    reader.skip(10)
+    return none
+  }
+}
+
+// A search stops at its limit, however much has arrived behind it.
+fn a_backlog_with_no_delimiter() {
+  var inbox = Inbox(short_line), refused = 0
+  inbox.append(Chunk(filler(20 * mebibyte + 1)))
+  while inbox.next() is not none { refused += 1 }
+  check(refused == 2 * mebibyte, "the lines that were too long")
+}
+
+fn main() {
+  time_grows_with_size()
+  _ = time_two_fields(2 * mebibyte, 1)
+  a_byte_at_a_time()
+  a_backlog_with_no_delimiter()
+}
