@@ -26,9 +26,12 @@ pub inline fn Buffer.copy_of(source: [u8], edit log: CopyLog) -> Buffer {
 // Three blocks cover the most room that the default policy leaves, and a header of 16 bytes.
 const block_size = 48
 
+// The room on each side is at most the sum of two Sizes.
+const max_room = 2 << 56
+
 // Makes a buffer that has `before` zeros, then a copy of source, and then room for `after` more.
 pub inline fn Buffer.with_room(before: Int, source: [u8], after: Int, edit log: CopyLog) -> Buffer {
-  require before >= 0, after >= 0
+  require 0 <= before <= max_room, 0 <= after <= max_room
 
   capacity = checked_size(before + source.size + after)
   var bytes = List<u8>()

@@ -13,7 +13,7 @@ import ./chunk
 import ./copier { Copier }
 import ./home
 import ./inbox
-import ./matcher { Matcher }
+import ./matcher { Matcher, is_first_match }
 import ./piece { Piece }
 import ./piece_list { PieceList }
 import ./piece_queue { Place }

@@ -52,6 +52,8 @@ pub fn Inbox.read(edit self) -> Message fails ReadError {
     fail error
   }
 
+  // No read can go past the end, but a proof can't see that the user's format only makes reads.
+  if fields.place() > @chain.size() { panic("a format replaced the reader that it was given") }
   @last_try = :read(fields.place())
   message
 }

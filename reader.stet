@@ -49,7 +49,10 @@ fn Reader.error(self, kind: ReadErrorKind) -> ReadError { ReadError { kind, at: 
 
 // Notes that the next field is incomplete until it has `size` bytes, or what's watched for arrives.
 fn Reader.incomplete(edit self, size: i128, take watch: Watch = :nothing) -> ReadError {
-  @shortfalls.push(Shortfall { checked: @chain.size(), enough: size + @place, watch })
+  require 0 <= size <= u64.max_value()
+  proved require watch.fits(@chain.size(), @place + size)
+
+  @shortfalls.push(Shortfall(@chain.size(), size + @place, watch))
   @error(:incomplete)
 }
 

@@ -56,22 +56,38 @@ fn Chain.find_across_seams(self, needle: [u8], first: Int) -> Int? {
   if needle.is_empty() { return first }
 
   var matcher = Matcher(needle)
-  (try @feed(edit matcher, needle, first, @size())) - needle.size
+  found = @feed(edit matcher, needle, first, @size())
+  proof appears_in_part(@contents(), first, @contents()[first..], needle)
+  (try found) - needle.size
 }
 
 // Gives a matcher the bytes in start..end, and returns the position at which its first match ends.
-// What it has already seen has to be the bytes just before start.
 internal fn Chain.feed(self, edit matcher: Matcher, needle: [u8], start: Size, end: Size) -> Size? {
   require start <= end <= @size()
   proved require needle == matcher.needle
+  spec text = old matcher.seen + @contents()[start..end]
+  claim matcher.needle == needle
+  claim if result is some(stop) {
+    start < stop <= end
+      and is_first_match(text, needle, old matcher.seen.size + stop - start - needle.size)
+  } else {
+    matcher.seen == text
+  }
 
   if start == end { return none }
 
   place = @pieces.locate(start)
   var position = start
   for index in place.index..@pieces.count() {
+    invariant position == min(end, max(start, @pieces.bytes_before(index).size))
+    invariant index == place.index or start < @pieces.bytes_before(index).size
+    invariant matcher.needle == needle
+    invariant matcher.seen == old matcher.seen + @contents()[start..position]
+
+    proof piece_list.piece_is_in_place(@pieces, index)
     if position == end { break }
     bytes = bytes_from(@pieces, place, index).first_items(end - position)
+    proof appears_in_part(text, 0, matcher.seen + bytes, needle)
     if matcher.feed(needle, bytes) is some(offset) { return position + offset }
     position += bytes.size
   }
@@ -97,7 +113,12 @@ pub fn Chain.starts_with(self, prefix: [u8]) -> Bool {
 
 // Whether the bytes from start on are the expected ones, as far as they've arrived.
 internal fn Chain.agrees_with(self, expected: [u8], start: Size) -> Bool {
+  claim result
+    == every k in 0..min(expected.size, @size() - start) { @contents()[start + k] == expected[k] }
+
   for index, byte in expected {
+    invariant every k in 0..index { @contents().get(start + k) == expected[k] }
+
     arrived = @get(start + index) else break
     if arrived != byte { return false }
   }

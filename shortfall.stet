@@ -12,7 +12,7 @@ pub type Watch =
   // A match of this delimiter, and the search so far.
   | delimiter(List<u8>, Matcher)
 
-pub data Shortfall {
+pub type Shortfall {
   // The number of the chain's bytes that have been looked at.
   checked: Size,
   // The field is worth another read once the chain has this size. With a peer's count or a user's
@@ -20,11 +20,26 @@ pub data Shortfall {
   enough: i128,
   watch: Watch,
 }
+  claim @watch.fits(@checked, @enough)
+
+pub spec fn Watch.fits(self, checked: Int, enough: Int) -> Bool {
+  match self {
+    :nothing => true
+    :mismatch(expected, at) => at <= checked and enough == at + expected.size
+    :delimiter(needle, search) => needle == search.needle
+  }
+}
+
+pub fn Shortfall.new(checked: Size, enough: i128, take watch: Watch) -> Shortfall {
+  proved require watch.fits(checked, enough)
+
+  Shortfall { checked, enough, watch }
+}
 
 // Looks at the bytes that have been appended since the last call. Once it has returned false, it
 // isn't to be called again.
 pub fn Shortfall.remains(edit self, chain: Chain) -> Bool {
-  if chain.size() >= @enough { return false }
+  if not @checked <= chain.size() < @enough { return false }
 
   start = replace(edit @checked, chain.size())
   match edit @watch {
