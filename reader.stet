@@ -3,9 +3,13 @@
 pub module
 
 import leb128
-import ./chunkchain { ByteOrder, Chain, CountKind, Width }
+import ./chunkchain { ByteOrder, Chain, CountKind, Width, number_in, twos_complement }
 import ./matcher { Matcher }
 import ./shortfall { Shortfall, Watch }
+import ./verdict
+
+// Only claims use this.
+pub type Verdict = verdict.Verdict
 
 // Only an incomplete field can be mended by more bytes.
 pub type ReadErrorKind = incomplete | too_long | malformed
@@ -35,8 +39,32 @@ pub unique type Reader {
   shortfalls: List<Shortfall> = [],
 }
   claim @place <= @chain.size()
+  claim every method { identical(@chain, old @chain) }
+  claim every method {
+    if fails { @place == old @place }
+  }
 
-pub fn Reader.new(chain: Chain) -> Reader { Reader { chain } }
+// The bytes that have arrived and haven't been read, in terms of which the claims are written.
+pub spec fn Reader.rest(self) -> [u8] { @chain.contents()[@place..] }
+
+// The bytes that have been read since the reader was at an earlier place.
+pub spec fn Reader.since(self, place: Int) -> [u8] { @chain.contents()[place..@place] }
+
+// Whether an error is of the right kind, and says where the next field starts.
+pub spec fn Reader.reports(self, error: ReadError, outcome: Verdict) -> Bool {
+  outcome == :failed(error.kind) and error.at == @place
+}
+
+// Whether a field has these bytes, and was made as a slice is, without a large copy.
+pub spec fn Reader.gives(self, field: Chain, bytes: [u8]) -> Bool {
+  field.contents() == bytes and field.is_cut_from(@chain, shared_pieces: @chain.piece_count())
+}
+
+pub fn Reader.new(chain: Chain) -> Reader {
+  claim result.place == 0 and result.rest() == chain.contents()
+
+  Reader { chain }
+}
 
 // The number of bytes that have been read.
 pub fn Reader.place(self) -> Size { @place }
@@ -59,6 +87,11 @@ fn Reader.incomplete(edit self, size: i128, take watch: Watch = :nothing) -> Rea
 internal fn Reader.into_shortfalls(take self) -> List<Shortfall> { take @shortfalls }
 
 pub fn Reader.unsigned(edit self, width: Width, order: ByteOrder) -> u64 fails ReadError {
+  spec outcome = verdict.for_bytes(old @rest(), width)
+  claim if fails ReadError(error) { @reports(error, outcome) }
+  claim if succeeds { outcome == :whole(@place - old @place) }
+  claim if succeeds { result == number_in(@since(old @place), order) }
+
   value = @peek_unsigned(width, order)
   @place += width
   value
@@ -70,6 +103,13 @@ fn Reader.peek_unsigned(edit self, width: Width, order: ByteOrder) -> u64 fails 
 
 // Reads an integer in two's complement.
 pub fn Reader.signed(edit self, width: Width, order: ByteOrder) -> Int fails ReadError {
+  spec outcome = verdict.for_bytes(old @rest(), width)
+  claim if fails ReadError(error) { @reports(error, outcome) }
+  claim if succeeds { outcome == :whole(@place - old @place) }
+  claim if succeeds {
+    result == twos_complement(number_in(@since(old @place), order), width)
+  }
+
   value = @chain.signed(@place, width, order) else fail @incomplete(width)
   @place += width
   value
@@ -77,34 +117,75 @@ pub fn Reader.signed(edit self, width: Width, order: ByteOrder) -> Int fails Rea
 
 // Reads a varint, which may be padded. A tenth byte above 1 is malformed.
 pub fn Reader.varint(edit self) -> u64 fails ReadError {
+  spec outcome = verdict.for_varint(old @rest())
+  claim if fails ReadError(error) { @reports(error, outcome) }
+  claim if succeeds { outcome == :whole(@place - old @place) }
+  claim if succeeds { result == verdict.count_in(@since(old @place), :varint) }
+
   (value, size) = @peek_varint()
   @place += size
   value
 }
 
 // Reads a varint in zigzag form, which counts 0, -1, 1, -2 and so on.
-pub fn Reader.signed_varint(edit self) -> Int fails ReadError { leb128.from_zigzag(@varint()) }
+pub fn Reader.signed_varint(edit self) -> Int fails ReadError {
+  spec outcome = verdict.for_varint(old @rest())
+  claim if fails ReadError(error) { @reports(error, outcome) }
+  claim if succeeds { outcome == :whole(@place - old @place) }
+  claim if succeeds {
+    leb128.zigzag(result) == verdict.count_in(@since(old @place), :varint)
+  }
+
+  leb128.from_zigzag(@varint())
+}
 
 // Returns the next varint and its size.
 fn Reader.peek_varint(edit self) -> (u64, Size) fails ReadError {
-  var gathered = [u8(0); leb128.max_size], size = 0
-  for index in 0..leb128.max_size {
-    gathered[index] = @chain.get(@place + index) else fail @incomplete(index + 1)
-    if gathered[index] < 0x80 { break }
+  spec outcome = verdict.for_varint(old @rest())
+  claim if fails ReadError(error) { @reports(error, outcome) }
+  claim if succeeds { outcome == :whole(result.1) }
+  claim if succeeds { result.0 == verdict.count_in(@rest()[..result.1], :varint) }
+
+  var gathered = [u8(0); leb128.max_size], continued = 0
+  while continued < leb128.max_size {
+    invariant 0 <= continued <= min(leb128.max_size, @unread())
+    invariant every k in 0..continued { gathered[k] == @rest()[k] >= 0x80 }
+    decreases leb128.max_size - continued
+
+    gathered[continued] = @chain.get(@place + continued) else {
+      proof verdict.varint_ends_at(@rest(), 0, continued)
+      fail @incomplete(continued + 1)
+    }
+
+    if gathered[continued] < 0x80 { break }
+    continued += 1
   }
 
+  proof verdict.varint_ends_at(@rest(), 0, continued)
+  proof verdict.varint_ends_at(gathered, 0, continued)
+  var size = 0
   value = leb128.read(gathered, edit size) else fail @error(:malformed)
+  proof verdict.varints_agree(gathered, @rest()[..size], size)
   (value, size)
 }
 
 // Returns the next count bytes, as a slice of the chain.
 pub fn Reader.bytes(edit self, count: Int) -> Chain fails ReadError {
+  spec outcome = verdict.for_bytes(old @rest(), count)
+  claim if fails ReadError(error) { @reports(error, outcome) }
+  claim if succeeds { outcome == :whole(@place - old @place) }
+  claim if succeeds { @gives(result, @since(old @place)) }
+
   start = @place
   @skip(count)
   @chain.slice(start, @place) else never
 }
 
 pub fn Reader.skip(edit self, count: Int) fails ReadError {
+  spec outcome = verdict.for_bytes(old @rest(), count)
+  claim if fails ReadError(error) { @reports(error, outcome) }
+  claim if succeeds { outcome == :whole(@place - old @place) }
+
   if count < 0 { fail @error(:malformed) }
   if count > @unread() { fail @incomplete(count) }
   @place += count
@@ -112,6 +193,10 @@ pub fn Reader.skip(edit self, count: Int) fails ReadError {
 
 // Passes over bytes that must come next. They're malformed as soon as one that has arrived differs.
 pub fn Reader.literal(edit self, expected: [u8]) fails ReadError {
+  spec outcome = verdict.for_literal(old @rest(), expected)
+  claim if fails ReadError(error) { @reports(error, outcome) }
+  claim if succeeds { outcome == :whole(@place - old @place) }
+
   if not @chain.agrees_with(expected, @place) { fail @error(:malformed) }
   if expected.size > @unread() { fail @incomplete(expected.size, :mismatch(expected, @place)) }
   @place += expected.size
@@ -120,6 +205,16 @@ pub fn Reader.literal(edit self, expected: [u8]) fails ReadError {
 // Reads a count, and returns that many bytes. A count above the limit is too long, whether or not
 // any of those bytes have arrived.
 pub fn Reader.counted(edit self, kind: CountKind, limit: Int) -> Chain fails ReadError {
+  spec outcome = verdict.for_counted(old @rest(), kind, limit)
+  claim if fails ReadError(error) { @reports(error, outcome) }
+  claim if succeeds { outcome == :whole(@place - old @place) }
+  claim if succeeds {
+    verdict.for_count(old @rest(), kind) is :whole(size)
+      and @gives(result, @since(old @place + size))
+  }
+
+  claim if succeeds { result.size() <= limit }
+
   if limit < 0 { fail @error(:malformed) }
   (count, count_size) = match kind {
     :fixed(width, order) => (@peek_unsigned(width, order), width)
@@ -135,12 +230,23 @@ pub fn Reader.counted(edit self, kind: CountKind, limit: Int) -> Chain fails Rea
 // Returns the bytes before the first match of a delimiter, and passes over that too. The limit is
 // on the field alone, and no search goes further than it allows.
 pub fn Reader.delimited(edit self, delimiter: [u8], limit: Int) -> Chain fails ReadError {
+  spec outcome = verdict.for_delimited(old @rest(), delimiter, limit)
+  claim if fails ReadError(error) { @reports(error, outcome) }
+  claim if succeeds { outcome == :whole(@place - old @place) }
+  claim if succeeds {
+    @gives(result, (old @rest())[..@place - old @place - delimiter.size])
+  }
+
+  claim if succeeds { result.size() <= limit }
+  claim if fails ReadError { kind: :incomplete, .. } { @rest().size < limit + delimiter.size }
+
   if limit < 0 { fail @error(:malformed) }
   if delimiter.is_empty() { return @bytes(0) }
 
   window = i128(limit) + delimiter.size
   var search = Matcher(delimiter)
   search_end = @place + Int(min(window, @unread()))
+  proof chunkchain.appears_in_part(@rest(), 0, @chain.contents()[@place..search_end], delimiter)
   match_end = @chain.feed(edit search, delimiter, @place, search_end) else {
     if window <= @unread() { fail @error(:too_long) }
     fail @incomplete(window, :delimiter(delimiter, search))

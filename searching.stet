@@ -132,7 +132,7 @@ inline fn bytes_from(pieces: PieceList, start: Place, index: Int) -> [u8] {
   pieces.piece(index).bytes()[offset..]
 }
 
-proof fn appears_in_part(text: [u8], start: Int, part: [u8], needle: [u8]) {
+internal proof fn appears_in_part(text: [u8], start: Int, part: [u8], needle: [u8]) {
   require 0 <= start <= text.size - part.size, part == text[start..start + part.size]
   claim every at in start..start + part.size - needle.size + 1 {
     appears_at(text, needle, at) == appears_at(part, needle, at - start)
