@@ -25,6 +25,11 @@ pub unique type Inbox<Message: Owned> {
 }
   claim if @last_try is :read(size) { size <= @chain.size() }
 
+// The number of bytes that `accept` would remove.
+pub spec fn Inbox.pending(self) -> Int {
+  if @last_try is :read(size) { size } else { 0 }
+}
+
 pub fn Inbox.new(
   take format: fn(edit Reader) -> Message fails ReadError,
   take chain: Chain = Chain(),
@@ -32,14 +37,30 @@ pub fn Inbox.new(
   Inbox { format, chain }
 }
 
-pub fn Inbox.append(edit self, added: Chunk) { @chain.append(added) }
+pub fn Inbox.append(edit self, added: Chunk) {
+  claim @chain.contents() == old @chain.contents() + added.bytes() and @pending() == old @pending()
 
-pub fn Inbox.append_copy(edit self, bytes: [u8]) uses Random { @chain.append_copy(bytes) }
+  @chain.append(added)
+}
 
-pub fn Inbox.append_chain(edit self, take other: Chain) uses Random { @chain.append_chain(other) }
+pub fn Inbox.append_copy(edit self, bytes: [u8]) uses Random {
+  claim @chain.contents() == old @chain.contents() + bytes and @pending() == old @pending()
+
+  @chain.append_copy(bytes)
+}
+
+pub fn Inbox.append_chain(edit self, take other: Chain) uses Random {
+  claim @chain.contents() == old @chain.contents() + old other.contents()
+    and @pending() == old @pending()
+
+  @chain.append_chain(other)
+}
 
 // Tries to read the first message, and leaves it in the chain.
 pub fn Inbox.read(edit self) -> Message fails ReadError {
+  claim identical(@chain, old @chain)
+  claim if fails { @pending() == 0 }
+
   if edit @last_try is :failed(error, shortfalls) and all_remain(edit shortfalls, @chain) {
     fail error
   }
@@ -76,6 +97,9 @@ fn final_error(reported: ReadError, shortfalls: [Shortfall]) -> ReadError {
 // Removes the message that the last `read` returned. It does nothing if that read failed, or if its
 // message has been accepted or backed out of.
 pub fn Inbox.accept(edit self) {
+  claim @chain.contents() == (old @chain.contents())[old @pending()..] and @pending() == 0
+  claim @chain.large_copies() == old @chain.large_copies()
+
   :read(size) = @last_try else return
   @chain.advance(size) catch _ { never }
   @last_try = :settled
@@ -83,11 +107,15 @@ pub fn Inbox.accept(edit self) {
 
 // Leaves the message that was read where it is, so that `accept` won't remove it.
 pub fn Inbox.back_out(edit self) {
+  claim identical(@chain, old @chain) and @pending() == 0
+
   if @last_try is :read(_) { @last_try = :settled }
 }
 
 // Reads and accepts the first message, or returns none if it's incomplete.
 pub fn Inbox.next(edit self) -> Message? fails ReadError {
+  claim if fails or result is none { identical(@chain, old @chain) }
+
   message = @read() catch ReadError { kind: :incomplete, .. } { return none }
   @accept()
   message
@@ -96,6 +124,8 @@ pub fn Inbox.next(edit self) -> Message? fails ReadError {
 // Backs out, and hands over the chain, so that it can be changed or read in another format. The
 // inbox is left with an empty one that has the same policy.
 pub fn Inbox.take_chain(edit self) -> Chain {
+  claim identical(result, old @chain) and @chain.is_empty() and @last_try is :settled
+
   @last_try = :settled
   empty = @chain.slice(0, 0) else never
   replace(edit @chain, empty)
