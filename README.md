@@ -1,5 +1,5 @@
 # chunkchain
-A Stet package that treats many separate chunks of bytes as one buffer. Put headers on a payload, take messages off the front of whatever has arrived, search, and read integers across the seams. Chunks are held by reference, and only small pieces are copied.
+A Stet package that treats many separate chunks of bytes as one buffer. Put headers on a payload, take messages off the front of whatever has arrived, search, and read and write fields across the seams. Chunks are held by reference, and only small pieces are copied.
 
 ## Getting started
 Add it with `stet add DIR me/chunkchain`, where DIR is this folder. Then put the line `may use Random`, indented, below its entry in your package.stet. Each chunk gets a random id, so that a chain can count it just once.
@@ -55,6 +55,81 @@ These are the ways to ask for a copy, of any size:
 
 `make_contiguous(n)` leaves a seam after its copy. So if you advance by less than n and call it again, it copies n bytes again, and goes on doing so. Ask for just the message that you're about to consume, and look ahead with `find_bytes` or the reads, which copy nothing.
 
+## Messages
+A *format* is a function that names a message's fields in order. An `Inbox` holds a format and a chain, and gives you each message once all of it has arrived.
+
+```stet
+import me/chunkchain { Chain, Chunk, Inbox, Reader }
+
+const max_topic = 100
+const max_body = 1 << 20
+
+type Message { topic: Chain, body: Chain }
+
+fn read_message(edit reader: Reader) -> Message {
+  reader.literal("PUB ")
+  topic = reader.delimited("\r\n", max_topic)
+  body = reader.counted(:varint, max_body)
+  Message { topic, body }
+}
+
+// This fails with a ReadError if a message is too long or malformed. Then close the connection.
+fn receive(packets: [Chunk]) {
+  var inbox = Inbox(read_message)
+  for packet in packets {
+    inbox.append(packet)
+    while inbox.next() is some(message) {
+      Console.print("{message.topic.size()} bytes of topic, {message.body.size()} of body")
+    }
+  }
+}
+
+fn main() {
+  var output = Chain()
+  output.append(Chunk(List.filled(5000, u8('x'))))
+  output.prepend_size(:varint)
+  output.prepend_copy("PUB news\r\n")
+
+  // This prints "4 bytes of topic, 5000 of body".
+  receive(output.to_list().chunks(1460).map(bytes => Chunk(bytes)))
+}
+```
+
+| A `Reader`'s call | What it reads |
+|-|-|
+| `unsigned(width, order)`, `signed(width, order)` | An integer of 1 to 8 bytes. |
+| `varint()`, `signed_varint()` | A 64-bit varint, which is zigzag if it's signed. It may be padded, but a tenth byte above 1 is malformed. |
+| `bytes(n)`, `skip(n)` | n bytes, which are returned or passed over. |
+| `literal(bytes)` | Bytes that must come next. They're malformed as soon as one that has arrived differs. |
+| `counted(kind, limit)` | A count, whose kind is `:fixed(width, order)` or `:varint`, and then that many bytes. A count above the limit is too long, without waiting for the body. |
+| `delimited(delimiter, limit)` | The bytes before the first match of the delimiter, which is passed over. It's too long once the limit plus the delimiter's size have arrived with no match within them. An empty delimiter matches at once. |
+| `place()` | Nothing. It returns the number of bytes that have been read. |
+
+A field of bytes is a chain, made as a `slice` is, and stays good whatever happens to its source. A read that fails leaves the place unchanged. Its `ReadError` has a `kind`, which is `:incomplete`, `:too_long` or `:malformed`, and `at`, which is where the field starts in the message. A negative n or limit is malformed.
+
+| An `Inbox`'s call | What it does |
+|-|-|
+| `Inbox(format)`, `Inbox(format, chain)` | Starts with an empty chain, or takes over yours. |
+| `append(chunk)`, `append_copy(bytes)`, `append_chain(other)` | Adds what has arrived. |
+| `read()` | Tries the first message, and returns it or fails. It removes nothing. |
+| `accept()` | Removes the bytes of the message that the last `read` returned. It does nothing if that failed, or was already accepted or backed out of. |
+| `back_out()` | Leaves that message in the chain. |
+| `next()` | Reads and accepts a message, or returns none if it's incomplete. |
+| `chain` | The chain, which you can look at but can't change. |
+| `take_chain()` | Backs out and hands over the chain, leaving an empty one. To change the bytes in any other way, or to switch formats, take the chain and give it to a new inbox. |
+
+- A format is a stored function, so it's named, and uses no ports. That means it can't make a `Chunk` or join chains, so return the fields and join them afterwards. Give it settings as in `Inbox(read_line(_, limit))`.
+- It can choose what to read by what it has read, and refuse a message itself by failing with a `ReadError`. Have it pass `:incomplete` on, or its answer will depend on how the packets were cut.
+- To read a chain that's already whole, such as a field, use `Reader(chain)`. That borrows the chain, so call `chain.advance(reader.place())` if you want to consume what was read. Its positions count from the front of its own chain. If it runs out of bytes inside a format, the inbox reports the message as malformed, since no packet could mend that.
+
+These write to a chain. Their bytes count as copies that you asked for, as with `append_copy`. A value that doesn't fit fails with `DoesNotFit`.
+
+| Call | What it writes |
+|-|-|
+| `append_unsigned(value, width, order)`, `prepend_unsigned`, `append_signed`, `prepend_signed` | An integer of 1 to 8 bytes. |
+| `append_varint(value)`, `prepend_varint`, `append_signed_varint`, `prepend_signed_varint` | A varint, in its shortest form. |
+| `prepend_size(kind)` | The chain's own size, as the count that `counted(kind, limit)` reads. |
+
 ## When a chain copies by itself
 A *piece* is a run of bytes between two seams. It's *small* if it has at most `copy_threshold` bytes, judged after any cut that made it. Only small pieces are copied, in three cases:
 - Two neighbors that are small together are merged into a buffer, which has room to grow at both ends.
@@ -70,7 +145,9 @@ The default is `Policy { copy_threshold: 256, huge_ratio: 64 }`. A threshold of 
 | `retained()` | The bytes that this chain keeps alive: each chunk that it refers to, whole and once, and each of its buffers, with its room. |
 | `copied()` | The bytes that have been copied for this chain and those joined to it, whether or not you asked. A split or a slice starts with the copies that it took to make it. |
 
-`retained()` leaves out the spare capacity of a list that you gave to `Chunk`, and the allocator's rounding. It also leaves out each chunk's header, and the chain's own list of pieces and table of chunks. Those take up to 64 KiB and another 1 KiB for each piece, and shrink as the chain drains.
+`retained()` leaves out the spare capacity of a list that you gave to `Chunk`, and the allocator's rounding. So 5,000 reads of 200 bytes, each cut from a list of 64 KiB and not shrunk, hold over 300 MB while it says 1 MB. It also leaves out each chunk's header, and the chain's own list of pieces and table of chunks. Those take up to 64 KiB and another 1 KiB for each piece, and shrink as the chain drains.
+
+How much room a buffer has may change from one version to the next. The counts would then give other numbers, and still be exact.
 
 `copied()` leaves out the copies that Stet itself makes, which the package can't see:
 - `Chunk(list)` copies the list if you go on using it.
@@ -80,6 +157,8 @@ The default is `Policy { copy_threshold: 256, huge_ratio: 64 }`. A threshold of 
 Adding a chunk takes constant time (amortized), and so do the three counts. A read takes time that's at most logarithmic in the number of pieces. Drops, splits, slices and joins take time for each piece that they move, and a search is linear in the bytes that it passes.
 
 A chain of one or two pieces allocates no list of them. One that grows past ten starts a table of its chunks, which is what makes `retained()` quick. That adds 20 to 90 ns for each piece of a chunk that passes through it, even if you never ask for the count.
+
+An inbox remembers what an incomplete field is waiting for, and doesn't run your format again until that arrives. So a message of a few fields takes time that's linear in its size, however small the packets. Two delimited fields of 16 MiB, with a try after each packet of 1,460 bytes, take 36 ms, and two of 32 MiB take 68 ms. Each run of the format starts from the first field, so a message of n fields may be read about n times. Take a long list as many small messages, or as one counted field that you then read with a `Reader`.
 
 bench/relay.stet is the traffic of a relay with 200 connections, which splits off each message, reads three integers from it, puts two headers on it and writes it out. Its 20 million messages take about 2.7 seconds, including making the chunks. It peaks at 287 MB, when the slow connections have 141 MB waiting and the chains retain 223 MB.
 
@@ -102,13 +181,21 @@ These times are from one run of bench/main.stet, which `stet build bench/main.st
 - `get`, `be16` to `le64`, `unsigned`, `signed`, `find`, `find_bytes` and `starts_with` give a flat array's answers. Your own proofs can build on that, as `next_message` does in demo/main.stet.
 - `slices` lists the first bytes in order, with no empty slice. It keeps to both limits, and stops only at one of them or at the end. `piece_count()` slices are enough for the whole chain.
 
+**Fields**
+- Each of a `Reader`'s reads gives the value, the size or the failure that it would on a flat array, wherever the seams are. A failure says where its field starts, and keeps the place. No read changes the chain.
+- A field that's whole, too long or malformed stays that way, with the same size, whatever arrives after it.
+- A counted or delimited field is never above its limit. A delimited one is only incomplete while fewer bytes than the limit and the delimiter have arrived.
+- Reading from an inbox and backing out leave its chain exactly as it was, and so does a `next` that's incomplete or refused. `accept` removes nothing after a read that failed. That it removes just what the format read is only tested.
+- A write adds its bytes at the right end and keeps the others. It refuses just the values that don't fit, and then changes nothing. An integer, a varint or a size that's put before any chain reads back as the same value, and one that's put at the back has the same bytes.
+
 **Copies.** These proofs are about a log of copies, which each line that copies bytes adds to. They can't see a copy that isn't logged, such as those that Stet makes in a pool task or an isolated task.
-- No copy that you didn't ask for is of more bytes than the threshold. That covers adding, joining, splitting, slicing and dropping.
+- No copy that you didn't ask for is of more bytes than the threshold. That covers adding, joining, splitting, slicing, dropping, reading a field and accepting a message.
 - `copied()` is the total size of the chain's copies.
 - Adding a chunk above the threshold copies nothing, and adding any other copies at most the threshold.
 - A drop copies no more than the piece that it leaves at that end, and nothing if that's above the threshold. The same goes for what a split leaves behind.
 - The chain that a split returns has copied at most twice its piece at the cut, and nothing if that's above the threshold.
 - A join or a slice copies at most twice the threshold for each piece of the chain that's joined or sliced. That they copy nothing for a piece above the threshold is only tested.
+- Writing an integer, a varint or a size copies at least its bytes, and at most those or the threshold.
 - `to_list` copies exactly the chain's size, and so does `compact` if it copies at all. `append_copy` and `prepend_copy` copy at least their bytes, and at most those or the threshold. `make_contiguous` copies nothing unless there's a seam, and then its count and at most twice the threshold more.
 
 **Memory**
@@ -117,10 +204,11 @@ These times are from one run of bench/main.stet, which `stet build bench/main.st
 - No two neighbors are small together, and no small piece keeps a huge chunk alive.
 
 **Panics and loops**
-- Every loop ends, and no index, conversion or sum in the package can fail, apart from one `panic` for a size above 2^56 or a `copied()` above 2^63. That doesn't cover running out of memory or of room in a list or a map, or an argument outside its type, such as a negative limit for `slices`.
+- Every loop ends, and no index, conversion or sum in the package can fail, whatever bytes a peer sends. There's one `panic` for a size above 2^56 or a `copied()` above 2^63, and one for a format that has swapped its reader for another and read past the inbox's end. That doesn't cover your format's own code, running out of memory or of room in a list or a map, or an argument outside its type, such as a negative limit for `slices`.
 
 ## What's only tested
 - That the counts match real memory. Tests ask the allocator: a buffer takes exactly its capacity and never grows, a piece allocates just when it counts a move, and work on a large payload allocates too little to copy it. test/freeing.stet checks, under a memory limit, that dropped chunks are freed. test/overhead.stet checks that what a chain holds beyond `retained()` shrinks with it.
 - That tasks can share a chunk.
+- That an inbox gives the same messages and refusals however the bytes are cut, since that depends on its knowing when to run the format again. tests/packets.tests compares every try with a plain reader that remembers nothing, on generated formats, streams and cuts.
 - Where the seams fall, and exactly how much each call copies within the limits above. Both are compared with a plain version of a chain in tests/plain.tests, on generated steps and on a relay's traffic.
-- Speed. test/large.stet runs inputs that would take hours if the work grew faster than they do.
+- Speed. test/large.stet and test/messages.stet run inputs that would take far longer if the work grew faster than they do.
