@@ -29,19 +29,7 @@ pub proof fn later_bytes_change_nothing(
     verdict.for_delimited(all, given, number),
   )
 
-  varint_end_stands(rest, later, 0)
   chunkchain.appears_in_part(all, 0, rest, given)
-}
-
-proof fn varint_end_stands(rest: [u8], later: [u8], start: Int) {
-  require 0 <= start <= 10
-  claim if leb128.end(rest, start) > 0 or rest.size >= 10 {
-    leb128.end(rest + later, start) == leb128.end(rest, start)
-  }
-
-  decreases 10 - start
-
-  if start < 10 { varint_end_stands(rest, later, start + 1) }
 }
 
 // Each of these writes before any chain, and reads back the same value. Writing at the back is
@@ -103,8 +91,5 @@ proof fn starts_with_varint(bytes: [u8], value: u64) {
       and verdict.count_in(bytes[..written.size], :varint) == value
   }
 
-  if written.is_prefix_of(bytes) {
-    leb128.reads_back(bytes, value)
-    verdict.varints_agree(bytes, bytes[..written.size], written.size)
-  }
+  if written.is_prefix_of(bytes) { leb128.reads_back(bytes, value) }
 }

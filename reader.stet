@@ -148,7 +148,7 @@ fn Reader.peek_varint(edit self) -> (u64, Size) fails ReadError {
 
   var gathered = [u8(0); leb128.max_size], continued = 0
   while continued < leb128.max_size {
-    invariant 0 <= continued <= min(leb128.max_size, @unread())
+    // Each byte so far says that another follows.
     invariant every k in 0..continued { gathered[k] == @rest()[k] >= 0x80 }
     decreases leb128.max_size - continued
 

@@ -81,7 +81,6 @@ internal fn Chain.feed(self, edit matcher: Matcher, needle: [u8], start: Size, e
   for index in place.index..@pieces.count() {
     invariant position == min(end, max(start, @pieces.bytes_before(index).size))
     invariant index == place.index or start < @pieces.bytes_before(index).size
-    invariant matcher.needle == needle
     invariant matcher.seen == old matcher.seen + @contents()[start..position]
 
     proof piece_list.piece_is_in_place(@pieces, index)
@@ -117,8 +116,6 @@ internal fn Chain.agrees_with(self, expected: [u8], start: Size) -> Bool {
     == every k in 0..min(expected.size, @size() - start) { @contents()[start + k] == expected[k] }
 
   for index, byte in expected {
-    invariant every k in 0..index { @contents().get(start + k) == expected[k] }
-
     arrived = @get(start + index) else break
     if arrived != byte { return false }
   }

@@ -124,8 +124,8 @@ fn varint_bytes(value: u64) -> List<u8> {
 
 // Returns an array that starts with the integer's bytes.
 fn unsigned_bytes(value: u64, width: Width, order: ByteOrder) -> [u8; 8] fails DoesNotFit {
-  claim succeeds == fits_unsigned(value, width) by { cases width }
-  claim if succeeds { number_in(result[..width], order) == value } by { cases width }
+  claim succeeds == fits_unsigned(value, width)
+  claim if succeeds { number_in(result[..width], order) == value }
 
   if number_in_low_bytes(value, width, :little) != value { fail DoesNotFit { value, width } }
   number_in_low_bytes(value, width, order).le_bytes()
@@ -133,11 +133,9 @@ fn unsigned_bytes(value: u64, width: Width, order: ByteOrder) -> [u8; 8] fails D
 
 // Returns the unsigned integer that has the same bytes.
 fn signed_bits(value: Int, width: Width) -> u64 fails DoesNotFit {
-  claim succeeds == fits_signed(value, width) by { cases width }
+  claim succeeds == fits_signed(value, width)
   claim if succeeds {
     fits_unsigned(result, width) and twos_complement(result, width) == value
-  } by {
-    cases width
   }
 
   bits = number_in_low_bytes(u64.wrap(value), width, :little)
