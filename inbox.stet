@@ -7,6 +7,10 @@
 
 pub module
 
+must be proved
+must only panic explicitly
+must terminate
+
 import ./chunkchain { Chain, Chunk }
 import ./reader { ReadError, Reader }
 import ./shortfall { Shortfall }

@@ -2,6 +2,10 @@
 
 pub module
 
+must be proved
+must only panic explicitly
+must terminate
+
 import leb128
 import ./chunkchain { ByteOrder, Chain, CountKind, Width, number_in, twos_complement }
 import ./matcher { Matcher }
