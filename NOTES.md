@@ -13,6 +13,8 @@ None.
 7. I get the same messages and the same refusals however the bytes are cut into packets, and an unfinished or refused message consumes nothing.
 8. Whatever I write reads back as the same value, and no bytes from a peer can crash a read.
 9. Reading or framing a field never copies a piece above the threshold, and the counts stay exact.
+10. I'm never given a message that's larger than my limit.
+11. I'm never told that a message is incomplete once as many bytes as my limit have arrived.
 
 The owner has settled how far rules 2, 3 and 9 go, and README.md gives the limits:
 - In a server's request, or any pool task or isolated task, Stet copies each new chunk once. That copy is accepted, and isn't counted.
@@ -31,3 +33,7 @@ The owner has settled how far rules 2, 3 and 9 go, and README.md gives the limit
 - A negative number of bytes or a negative limit is malformed before any byte has arrived, and even with an empty delimiter.
 - A counted field starts at its count, so that's where it's reported, whether its count or its body fails.
 - A message of a few fields takes time that's linear in its size, however small its packets and however long its delimiters.
+- An inbox's limit is on each message, and counts all that accepting it would remove. A longer message is too long at 0, and so is one that's incomplete once that many bytes have arrived. With fewer it's incomplete, even if a count shows that it won't fit.
+- With a limit of 0 only an empty message fits, and with a negative one every try is malformed at 0. An inbox keeps its limit when its chain is taken.
+- By rules 7 and 11, a message has to be settled by the bytes within its limit. So a field's fault that only shows beyond the limit is too long at 0. So is a message that would fit, if its format has to look beyond the limit to tell where it ends.
+- A format that goes on past an incomplete field is judged by what it makes of all that has arrived. The limit never cuts its message short.
