@@ -39,17 +39,19 @@ ReadError is Shown {
 pub unique type Reader {
   chain: read Chain,
   place: Size = 0,
+  // Bytes from here on are treated as though they hadn't arrived.
+  end: Size,
   // There's one for each read that has been incomplete.
   shortfalls: List<Shortfall> = [],
 }
-  claim @place <= @chain.size()
-  claim every method { identical(@chain, old @chain) }
+  claim @place <= @end <= @chain.size()
+  claim every method { identical(@chain, old @chain) and @end == old @end }
   claim every method {
     if fails { @place == old @place }
   }
 
 // The bytes that have arrived and haven't been read, in terms of which the claims are written.
-pub spec fn Reader.rest(self) -> [u8] { @chain.contents()[@place..] }
+pub spec fn Reader.rest(self) -> [u8] { @chain.contents()[@place..@end] }
 
 // The bytes that have been read since the reader was at an earlier place.
 pub spec fn Reader.since(self, place: Int) -> [u8] { @chain.contents()[place..@place] }
@@ -67,7 +69,15 @@ pub spec fn Reader.gives(self, field: Chain, bytes: [u8]) -> Bool {
 pub fn Reader.new(chain: Chain) -> Reader {
   claim result.place == 0 and result.rest() == chain.contents()
 
-  Reader { chain }
+  Reader { chain, end: chain.size() }
+}
+
+// A reader that sees only the chain's first bytes. Unlike a slice, it takes no time to make.
+internal fn Reader.up_to(chain: Chain, end: Size) -> Reader {
+  require end <= chain.size()
+  claim result.place == 0 and result.rest() == chain.contents()[..end]
+
+  Reader { chain, end }
 }
 
 // The number of bytes that have been read.
@@ -75,16 +85,16 @@ pub fn Reader.place(self) -> Size { @place }
 
 // The number of bytes that have arrived and haven't been read. It's private so that a message can't
 // depend on how its bytes were cut into packets.
-fn Reader.unread(self) -> Size { @chain.size() - @place }
+fn Reader.unread(self) -> Size { @end - @place }
 
 fn Reader.error(self, kind: ReadErrorKind) -> ReadError { ReadError { kind, at: @place } }
 
 // Notes that the next field is incomplete until it has `size` bytes, or what's watched for arrives.
 fn Reader.incomplete(edit self, size: i128, take watch: Watch = :nothing) -> ReadError {
   require 0 <= size <= u64.max_value()
-  proved require watch.fits(@chain.size(), @place + size)
+  proved require watch.fits(@end, @place + size)
 
-  @shortfalls.push(Shortfall(@chain.size(), size + @place, watch))
+  @shortfalls.push(Shortfall(@end, size + @place, watch))
   @error(:incomplete)
 }
 
@@ -102,7 +112,8 @@ pub fn Reader.unsigned(edit self, width: Width, order: ByteOrder) -> u64 fails R
 }
 
 fn Reader.peek_unsigned(edit self, width: Width, order: ByteOrder) -> u64 fails ReadError {
-  @chain.unsigned(@place, width, order) else fail @incomplete(width)
+  if width > @unread() { fail @incomplete(width) }
+  @chain.unsigned(@place, width, order) else never
 }
 
 // Reads an integer in two's complement.
@@ -114,7 +125,8 @@ pub fn Reader.signed(edit self, width: Width, order: ByteOrder) -> Int fails Rea
     result == twos_complement(number_in(@since(old @place), order), width)
   }
 
-  value = @chain.signed(@place, width, order) else fail @incomplete(width)
+  if width > @unread() { fail @incomplete(width) }
+  value = @chain.signed(@place, width, order) else never
   @place += width
   value
 }
@@ -156,11 +168,12 @@ fn Reader.peek_varint(edit self) -> (u64, Size) fails ReadError {
     invariant every k in 0..continued { gathered[k] == @rest()[k] >= 0x80 }
     decreases leb128.max_size - continued
 
-    gathered[continued] = @chain.get(@place + continued) else {
+    if continued >= @unread() {
       proof verdict.varint_ends_at(@rest(), 0, continued)
       fail @incomplete(continued + 1)
     }
 
+    gathered[continued] = @chain.get(@place + continued) else never
     if gathered[continued] < 0x80 { break }
     continued += 1
   }
@@ -201,7 +214,7 @@ pub fn Reader.literal(edit self, expected: [u8]) fails ReadError {
   claim if fails ReadError(error) { @reports(error, outcome) }
   claim if succeeds { outcome == :whole(@place - old @place) }
 
-  if not @chain.agrees_with(expected, @place) { fail @error(:malformed) }
+  if not @chain.agrees_with(expected.first_items(@unread()), @place) { fail @error(:malformed) }
   if expected.size > @unread() { fail @incomplete(expected.size, :mismatch(expected, @place)) }
   @place += expected.size
 }
