@@ -4,6 +4,9 @@
 // format is a stored function, whose answer depends only on its reads, and between tries the chain
 // only grows. So a try that failed would fail the same way until one of its incomplete reads gets
 // what it was waiting for, and the format isn't run again until then.
+//
+// A format is shown only the bytes within the limit. If they'd come one at a time, those would have
+// had to settle the message, so later ones mustn't change its answer.
 
 pub module
 
@@ -15,6 +18,9 @@ import ./chunkchain { Chain, Chunk }
 import ./reader { ReadError, Reader }
 import ./shortfall { Shortfall }
 
+// It's about the whole message, so it's reported at the start.
+const over_limit = ReadError { kind: :too_long, at: 0 }
+
 type LastTry =
   // There's been none, or its message has been accepted or backed out of.
   | settled
@@ -25,6 +31,8 @@ type LastTry =
 pub unique type Inbox<Message: Owned> {
   format: fn(edit Reader) -> Message fails ReadError,
   pub readonly chain: Chain,
+  // The most bytes that one message may take.
+  pub readonly limit: Int,
   last_try: LastTry = :settled,
 }
   claim if @last_try is :read(size) { size <= @chain.size() }
@@ -34,11 +42,13 @@ pub spec fn Inbox.pending(self) -> Int {
   if @last_try is :read(size) { size } else { 0 }
 }
 
+// No chain can reach the default limit.
 pub fn Inbox.new(
   take format: fn(edit Reader) -> Message fails ReadError,
   take chain: Chain = Chain(),
+  limit: Int = Int.max_value(),
 ) -> Inbox<Message> {
-  Inbox { format, chain }
+  Inbox { format, chain, limit }
 }
 
 pub fn Inbox.append(edit self, added: Chunk) {
@@ -65,22 +75,28 @@ pub fn Inbox.read(edit self) -> Message fails ReadError {
   claim identical(@chain, old @chain)
   claim if fails { @pending() == 0 }
 
+  if @limit < 0 { fail ReadError { kind: :malformed, at: 0 } }
   if edit @last_try is :failed(error, shortfalls) and all_remain(edit shortfalls, @chain) {
-    fail error
+    fail @under_limit(error)
   }
 
-  var fields = Reader(@chain)
+  var fields = Reader.up_to(@chain, min(@limit, @chain.size()))
   message = @format(edit fields) catch reported {
     shortfalls = fields.into_shortfalls()
     error = final_error(reported, shortfalls)
     @last_try = :failed(error, shortfalls)
-    fail error
+    fail @under_limit(error)
   }
 
   // No read can go past the end, but a proof can't see that the user's format only makes reads.
   if fields.place() > @chain.size() { panic("a format replaced the reader that it was given") }
   @last_try = :read(fields.place())
   message
+}
+
+// A message isn't waited for once as many bytes as the limit have arrived.
+fn Inbox.under_limit(self, error: ReadError) -> ReadError {
+  if error.kind is :incomplete and @chain.size() >= @limit { over_limit } else { error }
 }
 
 fn all_remain(edit shortfalls: List<Shortfall>, chain: Chain) -> Bool {
@@ -126,7 +142,7 @@ pub fn Inbox.next(edit self) -> Message? fails ReadError {
 }
 
 // Backs out, and hands over the chain, so that it can be changed or read in another format. The
-// inbox is left with an empty one that has the same policy.
+// inbox is left with an empty one that has the same policy, and keeps its limit.
 pub fn Inbox.take_chain(edit self) -> Chain {
   claim identical(result, old @chain) and @chain.is_empty() and @last_try is :settled
 
