@@ -6,7 +6,8 @@
 // what it was waiting for, and the format isn't run again until then.
 //
 // A format is shown only the bytes within the limit. If they'd come one at a time, those would have
-// had to settle the message, so later ones mustn't change its answer.
+// had to settle the message, so later ones mustn't change its answer. But a format that catches an
+// incomplete read could then cut a longer message short, so that one is run again on all the bytes.
 
 pub module
 
@@ -80,18 +81,43 @@ pub fn Inbox.read(edit self) -> Message fails ReadError {
     fail @under_limit(error)
   }
 
-  var fields = Reader.up_to(@chain, min(@limit, @chain.size()))
+  if @run_format(min(@limit, @chain.size())) is some(message) { return message }
+  @run_format(@chain.size()) else never
+}
+
+// Shows the format the chain's first bytes. Returns none if its answer can't be trusted, because it
+// caught a read that was incomplete and the bytes that it wasn't shown might have settled that.
+fn Inbox.run_format(edit self, shown: Size) -> Message? fails ReadError {
+  require shown <= @chain.size()
+
+  hides_bytes = shown < @chain.size()
+  var fields = Reader.up_to(@chain, shown)
   message = @format(edit fields) catch reported {
     shortfalls = fields.into_shortfalls()
     error = final_error(reported, shortfalls)
+    if hides_bytes and not shortfalls.is_empty() {
+      if error.kind is not :incomplete { return none }
+      @last_try = :failed(over_limit, [])  // Nothing that arrives can change this.
+      fail over_limit
+    }
+
     @last_try = :failed(error, shortfalls)
     fail @under_limit(error)
   }
 
+  size = fields.place()
+  shortfalls = fields.into_shortfalls()
+  if hides_bytes and not shortfalls.is_empty() { return none }
+
   // No read can go past the end, but a proof can't see that the user's format only makes reads.
-  if fields.place() > @chain.size() { panic("a format replaced the reader that it was given") }
-  @last_try = :read(fields.place())
-  message
+  if size > @chain.size() { panic("a format replaced the reader that it was given") }
+  if size > @limit {
+    @last_try = :failed(over_limit, shortfalls)
+    fail over_limit
+  }
+
+  @last_try = :read(size)
+  some(message)
 }
 
 // A message isn't waited for once as many bytes as the limit have arrived.

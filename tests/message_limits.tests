@@ -141,3 +141,30 @@ test "a message is too long if only a byte beyond the limit could tell where it 
   var roomier = Inbox(line_and_mark, arrived("ab\nc"), limit: 4)
   expect flat(try roomier.next()) == "ab".bytes and flat(roomier.chain) == "c".bytes
 }
+
+// Goes on whether the trailer is missing or only incomplete.
+fn line_and_trailer(edit reader: Reader) -> Size {
+  _ = reader.delimited("\n", 100)
+  reader.literal("END") catch _ {}
+  reader.place()
+}
+
+test "a format that goes on past an incomplete field doesn't have its message cut short" {
+  var inbox = Inbox(line_and_trailer, arrived("ab\nEND"), limit: each(3..6))
+  expect inbox.read() fails ReadError { kind: :too_long, at: 0 }
+}
+
+test "a format that goes on past an incomplete field is read if its message fits" {
+  bytes = each("ab\n", "ab\nEN", "ab\ncd\n")
+  var inbox = Inbox(line_and_trailer, arrived(bytes), limit: each(3..6))
+  expect inbox.read() == 3
+}
+
+fn strict_line(edit reader: Reader) -> Chain {
+  reader.delimited("\n", 100) catch _ { fail ReadError { kind: :malformed, at: 1 } }
+}
+
+test "a longer message is too long, even if its format would refuse an incomplete one" {
+  var inbox = Inbox(strict_line, arrived("abc\n"), limit: 3)
+  expect inbox.read() fails ReadError { kind: :too_long, at: 0 }
+}

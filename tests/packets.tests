@@ -4,7 +4,7 @@
 import chunkchain { ByteOrder, Chain, Chunk, CountKind, Inbox, Policy, Reader }
 import random
 import ./helpers { counts, flat }
-import ./plain_fields { Field, Outcome, Rule, Value, read_message }
+import ./plain_fields { Field, Outcome, Rule, Value, is_incomplete, read_message }
 
 fn read_value(edit reader: Reader, field: Field) -> Value {
   match field {
@@ -36,15 +36,31 @@ fn read_values(edit reader: Reader, rules: [Rule]) -> Outcome {
 
 // Returns the stream's messages, and then the failure that it ends with. An empty message ends it
 // too. Each packet is added in one of three ways, and has at most max_packet bytes.
-fn receive(stream: [u8], rules: [Rule], max_packet: Size, edit rng: random.Rng) -> List<Outcome> {
+fn receive(
+  stream: [u8],
+  rules: [Rule],
+  limit: Int?,
+  max_packet: Size,
+  edit rng: random.Rng,
+) -> List<Outcome> {
   policy = Policy { copy_threshold: rng.below(3) * rng.below(9), huge_ratio: 3 }
-  var inbox = Inbox(read_values(_, rules), Chain(policy)), outcomes = List<Outcome>()
-  var consumed = 0, sent = 0
+  format = read_values(_, rules)
+  var inbox = if limit is some(most) {
+    Inbox(format, Chain(policy), most)
+  } else {
+    Inbox(format, Chain(policy))
+  }
+
+  var outcomes = List<Outcome>(), consumed = 0, sent = 0
   loop {
     before = counts(inbox.chain)
     outcome = inbox.read() catch error { Outcome.failed(error) }
-    expect outcome == read_message(stream[consumed..sent], rules)
+    expect outcome == read_message(stream[consumed..sent], rules, limit)
     expect flat(inbox.chain) == stream[consumed..sent] and counts(inbox.chain) == before
+    if limit is some(most) {
+      if outcome is :message(_, size) { expect size <= most }
+      if is_incomplete(outcome) { expect sent - consumed < most }
+    }
 
     if rng.below(4) == 0 {
       inbox.back_out()
@@ -75,10 +91,10 @@ fn add_packet(edit inbox: Inbox<Outcome>, packet: [u8], edit rng: random.Rng) {
   }
 }
 
-fn check_stream(stream: [u8], rules: [Rule], edit rng: random.Rng) {
-  whole = receive(stream, rules, 10 * stream.size, edit rng)
+fn check_stream(stream: [u8], rules: [Rule], limit: Int?, edit rng: random.Rng) {
+  whole = receive(stream, rules, limit, 10 * stream.size, edit rng)
   for max_packet in [1, 3, 12] {
-    outcomes = receive(stream, rules, max_packet, edit rng)
+    outcomes = receive(stream, rules, limit, max_packet, edit rng)
 
     // A format that goes on past an incomplete field has chosen to depend on what's arrived.
     if not rules.any(rule => rule.is_optional) { expect outcomes == whole }
@@ -87,7 +103,17 @@ fn check_stream(stream: [u8], rules: [Rule], edit rng: random.Rng) {
 
 test "any bytes, in any format" (stream: List<u8>, rules: List<Rule>, seed: u8) with chunkchain {
   var rng = random.new(seed)
-  check_stream(stream, rules, edit rng)
+  check_stream(stream, rules, none, edit rng)
+}
+
+test "any bytes, in any format, with any limit" (
+  stream: List<u8>,
+  rules: List<Rule>,
+  limit: Int,
+  seed: u8,
+) with chunkchain {
+  var rng = random.new(seed)
+  check_stream(stream, rules, limit, edit rng)
 }
 
 // With so few different bytes, counts are often within their limits and delimiters often match.
@@ -113,13 +139,24 @@ fn likely_field(edit rng: random.Rng) -> Field {
   }
 }
 
+fn likely_rules(edit rng: random.Rng) -> List<Rule> {
+  List.filled_by(1 + rng.below(4), _ => {
+    Rule { field: likely_field(edit rng), is_optional: rng.below(8) == 0 }
+  })
+}
+
 test "streams that often hold several messages" (seed: u16) with chunkchain {
   var rng = random.new(seed)
   for _ in 0..5 {
-    rules = List.filled_by(1 + rng.below(4), _ => {
-      Rule { field: likely_field(edit rng), is_optional: rng.below(8) == 0 }
-    })
+    rules = likely_rules(edit rng)
+    check_stream(likely_bytes(edit rng, 80), rules, none, edit rng)
+  }
+}
 
-    check_stream(likely_bytes(edit rng, 80), rules, edit rng)
+test "messages that are often near their limit" (seed: u16) with chunkchain {
+  var rng = random.new(seed)
+  for _ in 0..10 {
+    (rules, limit) = (likely_rules(edit rng), rng.below(20))
+    check_stream(likely_bytes(edit rng, 40), rules, limit, edit rng)
   }
 }

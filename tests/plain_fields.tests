@@ -21,7 +21,23 @@ pub type Value = number(i128) | bytes(List<u8>) | nothing | failed(ReadError)
 
 pub type Outcome = message(List<Value>, Size) | failed(ReadError)
 
-pub fn read_message(bytes: [u8], rules: [Rule]) -> Outcome {
+pub fn read_message(bytes: [u8], rules: [Rule], limit: Int?) -> Outcome {
+  outcome = read_fields(bytes, rules)
+  most = limit else return outcome
+  if most < 0 { return :failed(ReadError { kind: :malformed, at: 0 }) }
+  if bytes.size < most { return outcome }
+
+  is_too_long = (outcome is :message(_, size) and size > most)
+    or is_incomplete(outcome)
+    or is_incomplete(read_fields(bytes[..most], rules))
+  if is_too_long { :failed(ReadError { kind: :too_long, at: 0 }) } else { outcome }
+}
+
+pub fn is_incomplete(outcome: Outcome) -> Bool {
+  outcome is :failed(error) and error.kind is :incomplete
+}
+
+fn read_fields(bytes: [u8], rules: [Rule]) -> Outcome {
   var values = List<Value>(), place = 0
   for rule in rules {
     (value, size) = read_field(bytes[place..], rule.field) catch kind {
