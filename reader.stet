@@ -111,7 +111,7 @@ pub fn Reader.unsigned(edit self, width: Width, order: ByteOrder) -> u64 fails R
   value
 }
 
-fn Reader.peek_unsigned(edit self, width: Width, order: ByteOrder) -> u64 fails ReadError {
+inline fn Reader.peek_unsigned(edit self, width: Width, order: ByteOrder) -> u64 fails ReadError {
   if width > @unread() { fail @incomplete(width) }
   @chain.unsigned(@place, width, order) else never
 }
@@ -156,7 +156,7 @@ pub fn Reader.signed_varint(edit self) -> Int fails ReadError {
 }
 
 // Returns the next varint and its size.
-fn Reader.peek_varint(edit self) -> (u64, Size) fails ReadError {
+inline fn Reader.peek_varint(edit self) -> (u64, Size) fails ReadError {
   spec outcome = verdict.for_varint(old @rest())
   claim if fails ReadError(error) { @reports(error, outcome) }
   claim if succeeds { outcome == :whole(result.1) }
