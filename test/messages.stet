@@ -90,9 +90,46 @@ fn a_backlog_with_no_delimiter() {
   check(refused == 2 * mebibyte, "the lines that were too long")
 }
 
+fn head(edit reader: Reader) -> Size {
+  var lines = 0
+  while not reader.delimited("\n", 100).is_empty() { lines += 1 }
+  lines
+}
+
+fn is_too_long(edit inbox: Inbox<Size>) -> Bool {
+  _ = inbox.next() catch error { return error == ReadError { kind: :too_long, at: 0 } }
+  false
+}
+
+// Nothing beyond the limit is read, even by a user who goes on trying after a refusal.
+fn lines_that_never_end() {
+  packet = Chunk("X-Header: value\n".repeat(100).into_bytes())
+  var inbox = Inbox(head, limit: 65_536)
+  for _ in 0..500_000 {
+    inbox.append(packet)
+    check(is_too_long(edit inbox) == (inbox.chain.size() >= 65_536), "a try at endless lines")
+  }
+
+  for _ in 0..1000 {
+    inbox = Inbox(head, inbox.take_chain(), limit: 65_536)
+    check(is_too_long(edit inbox), "a first try at a backlog of endless lines")
+  }
+}
+
+// A short message costs no more for having a large limit, and many pieces within it.
+fn a_backlog_beyond_the_limit() {
+  packet = Chunk("X-Header: val\n\n".repeat(20).into_bytes())
+  var inbox = Inbox(head, limit: 16 * mebibyte), heads = 0
+  for _ in 0..100_000 { inbox.append(packet) }
+  while inbox.next() == 1 { heads += 1 }
+  check(heads == 2_000_000 and inbox.chain.is_empty(), "the heads in a backlog")
+}
+
 fn main() {
   time_grows_with_size()
   _ = time_two_fields(2 * mebibyte, 1)
   a_byte_at_a_time()
   a_backlog_with_no_delimiter()
+  lines_that_never_end()
+  a_backlog_beyond_the_limit()
 }
