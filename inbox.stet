@@ -36,7 +36,8 @@ pub unique type Inbox<Message: Owned> {
   pub readonly limit: Int,
   last_try: LastTry = :settled,
 }
-  claim if @last_try is :read(size) { size <= @chain.size() }
+  claim if @last_try is :read(size) { size <= @chain.size() and size <= @limit }
+  claim every method { @limit == old @limit }
 
 // The number of bytes that `accept` would remove.
 pub spec fn Inbox.pending(self) -> Int {
@@ -49,6 +50,8 @@ pub fn Inbox.new(
   take chain: Chain = Chain(),
   limit: Int = Int.max_value(),
 ) -> Inbox<Message> {
+  claim result.limit == limit
+
   Inbox { format, chain, limit }
 }
 
@@ -75,6 +78,9 @@ pub fn Inbox.append_chain(edit self, take other: Chain) uses Random {
 pub fn Inbox.read(edit self) -> Message fails ReadError {
   claim identical(@chain, old @chain)
   claim if fails { @pending() == 0 }
+  claim if succeeds { @pending() <= @limit }
+  claim if fails ReadError { kind: :incomplete, .. } { @chain.size() < @limit }
+  claim if @limit < 0 { fails ReadError { kind: :malformed, at: 0 } }
 
   if @limit < 0 { fail ReadError { kind: :malformed, at: 0 } }
   if edit @last_try is :failed(error, shortfalls) and all_remain(edit shortfalls, @chain) {
@@ -161,6 +167,8 @@ pub fn Inbox.back_out(edit self) {
 // Reads and accepts the first message, or returns none if it's incomplete.
 pub fn Inbox.next(edit self) -> Message? fails ReadError {
   claim if fails or result is none { identical(@chain, old @chain) }
+  claim if succeeds { old @chain.size() - @chain.size() <= @limit }
+  claim if succeeds and result is none { @chain.size() < @limit }
 
   message = @read() catch ReadError { kind: :incomplete, .. } { return none }
   @accept()
