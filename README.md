@@ -62,20 +62,20 @@ A *format* is a function that names a message's fields in order. An `Inbox` hold
 import me/chunkchain { Chain, Chunk, Inbox, Reader }
 
 const max_topic = 100
-const max_body = 1 << 20
+const max_message = 1 << 20
 
 type Message { topic: Chain, body: Chain }
 
 fn read_message(edit reader: Reader) -> Message {
   reader.literal("PUB ")
   topic = reader.delimited("\r\n", max_topic)
-  body = reader.counted(:varint, max_body)
+  body = reader.counted(:varint, max_message)
   Message { topic, body }
 }
 
 // This fails with a ReadError if a message is too long or malformed. Then close the connection.
 fn receive(packets: [Chunk]) {
-  var inbox = Inbox(read_message)
+  var inbox = Inbox(read_message, limit: max_message)
   for packet in packets {
     inbox.append(packet)
     while inbox.next() is some(message) {
@@ -110,17 +110,24 @@ A field of bytes is a chain, made as a `slice` is, and stays good whatever happe
 | An `Inbox`'s call | What it does |
 |-|-|
 | `Inbox(format)`, `Inbox(format, chain)` | Starts with an empty chain, or takes over yours. |
+| `Inbox(format, limit: n)`, `Inbox(format, chain, limit: n)` | The same, and refuses any message of more than n bytes. |
 | `append(chunk)`, `append_copy(bytes)`, `append_chain(other)` | Adds what has arrived. |
 | `read()` | Tries the first message, and returns it or fails. It removes nothing. |
 | `accept()` | Removes the bytes of the message that the last `read` returned. It does nothing if that failed, or was already accepted or backed out of. |
 | `back_out()` | Leaves that message in the chain. |
 | `next()` | Reads and accepts a message, or returns none if it's incomplete. |
-| `chain` | The chain, which you can look at but can't change. |
-| `take_chain()` | Backs out and hands over the chain, leaving an empty one. To change the bytes in any other way, or to switch formats, take the chain and give it to a new inbox. |
+| `chain`, `limit` | The chain and the limit, which you can look at but can't change. With no limit, that's `Int.max_value()`. |
+| `take_chain()` | Backs out and hands over the chain, leaving an empty one and keeping the limit. To change the bytes in any other way, or to switch formats, take the chain and give it to a new inbox. |
 
 - A format is a stored function, so it's named, and uses no ports. That means it can't make a `Chunk` or join chains, so return the fields and join them afterwards. Give it settings as in `Inbox(read_line(_, limit))`.
 - It can choose what to read by what it has read, and refuse a message itself by failing with a `ReadError`. Have it pass `:incomplete` on, or its answer will depend on how the packets were cut.
 - To read a chain that's already whole, such as a field, use `Reader(chain)`. That borrows the chain, so call `chain.advance(reader.place())` if you want to consume what was read. Its positions count from the front of its own chain. If it runs out of bytes inside a format, the inbox reports the message as malformed, since no packet could mend that.
+
+Give an inbox a limit whenever its format reads a list, or a peer can send fields for ever.
+- A message's size is all that accepting it would remove, with its counts, delimiters, and required and skipped bytes. Any number of messages may be waiting in the chain.
+- A longer message is `:too_long` at 0, and nothing is consumed. So is one that's still incomplete when as many bytes as the limit have arrived. With fewer it's incomplete, even if a count shows that it won't fit.
+- The bytes within the limit have to settle the message. A field's fault that only shows beyond them is `:too_long` at 0. If your format looks past a message's end, as for a `literal` that may not be there, leave room for that in the limit.
+- With a limit of 0, only a message of no bytes fits. With a negative one, every try is malformed at 0.
 
 These write to a chain. Their bytes count as copies that you asked for, as with `append_copy`. A value that doesn't fit fails with `DoesNotFit`.
 
@@ -160,6 +167,8 @@ A chain of one or two pieces allocates no list of them. One that grows past ten 
 
 An inbox remembers what an incomplete field is waiting for, and doesn't run your format again until that arrives. So a message of a few fields takes time that's linear in its size, however small the packets. Two delimited fields of 16 MiB, with a try after each packet of 1,460 bytes, take 36 ms, and two of 32 MiB take 68 ms. Each run of the format starts from the first field, so a message of n fields may be read about n times. Take a long list as many small messages, or as one counted field that you then read with a `Reader`.
 
+A limit bounds that work, since a format that passes `:incomplete` on is never shown a byte beyond it. But the worst case still grows with the limit's square, so keep it low for a list. Lines of 27 bytes, in packets of 1,460, are refused after 3 ms with a limit of 64 KiB, and after 0.7 seconds with one of 1 MiB. Lines of 2 bytes that come a byte at a time take 27 seconds in all to reach 64 KiB, so if a peer could send those, have your format limit the number of lines too.
+
 bench/relay.stet is the traffic of a relay with 200 connections, which splits off each message, reads three integers from it, puts two headers on it and writes it out. Its 20 million messages take about 2.7 seconds, including making the chunks. It peaks at 287 MB, when the slow connections have 141 MB waiting and the chains retain 223 MB.
 
 These times are from one run of bench/main.stet, which `stet build bench/main.stet -o tmp/bench` builds. A chain wins on payloads of a kilobyte or more, and a flat list wins on tiny appends, on searching and on random reads.
@@ -186,6 +195,7 @@ These times are from one run of bench/main.stet, which `stet build bench/main.st
 - A field that's whole, too long or malformed stays that way, with the same size, whatever arrives after it.
 - A counted or delimited field is never above its limit. A delimited one is only incomplete while fewer bytes than the limit and the delimiter have arrived.
 - Reading from an inbox and backing out leave its chain exactly as it was, and so does a `next` that's incomplete or refused. `accept` removes nothing after a read that failed. That it removes just what the format read is only tested.
+- An inbox never gives a message for which `accept` or `next` would remove more bytes than its limit. That's checked on every read. It never says that a message is incomplete once as many bytes as its limit have arrived. Its limit never changes, and a negative one makes every try malformed at 0. That a message within the limit is read or refused as it is without one, and that a longer one is reported as too long at 0, is only tested.
 - A write adds its bytes at the right end and keeps the others. It refuses just the values that don't fit, and then changes nothing. An integer, a varint or a size that's put before any chain reads back as the same value, and one that's put at the back has the same bytes.
 
 **Copies.** These proofs are about a log of copies, which each line that copies bytes adds to. They can't see a copy that isn't logged, such as those that Stet makes in a pool task or an isolated task.
@@ -209,6 +219,6 @@ These times are from one run of bench/main.stet, which `stet build bench/main.st
 ## What's only tested
 - That the counts match real memory. Tests ask the allocator: a buffer takes exactly its capacity and never grows, a piece allocates just when it counts a move, and work on a large payload allocates too little to copy it. test/freeing.stet checks, under a memory limit, that dropped chunks are freed. test/overhead.stet checks that what a chain holds beyond `retained()` shrinks with it.
 - That tasks can share a chunk.
-- That an inbox gives the same messages and refusals however the bytes are cut, since that depends on its knowing when to run the format again. tests/packets.tests compares every try with a plain reader that remembers nothing, on generated formats, streams and cuts.
+- That an inbox gives the same messages and refusals however the bytes are cut, since that depends on its knowing when to run the format again. tests/packets.tests compares every try with a plain reader that remembers nothing, on generated formats, streams, limits and cuts.
 - Where the seams fall, and exactly how much each call copies within the limits above. Both are compared with a plain version of a chain in tests/plain.tests, on generated steps and on a relay's traffic.
 - Speed. test/large.stet and test/messages.stet run inputs that would take far longer if the work grew faster than they do.
