@@ -194,19 +194,26 @@ These times are from one run of bench/main.stet, which `stet build bench/main.st
 - Each of a `Reader`'s reads gives the value, the size or the failure that it would on a flat array, wherever the seams are. A failure says where its field starts, and keeps the place. No read changes the chain.
 - A field that's whole, too long or malformed stays that way, with the same size, whatever arrives after it.
 - A counted or delimited field is never above its limit. A delimited one is only incomplete while fewer bytes than the limit and the delimiter have arrived.
-- Reading from an inbox and backing out leave its chain exactly as it was, and so does a `next` that's incomplete or refused. `accept` removes nothing after a read that failed. That it removes just what the format read is only tested.
-- An inbox never gives a message for which `accept` or `next` would remove more bytes than its limit. That's checked on every read. It never says that a message is incomplete once as many bytes as its limit have arrived. Its limit never changes, and a negative one makes every try malformed at 0. That a message within the limit is read or refused as it is without one, and that a longer one is reported as too long at 0, is only tested.
-- A write adds its bytes at the right end and keeps the others. It refuses just the values that don't fit, and then changes nothing. An integer, a varint or a size that's put before any chain reads back as the same value, and one that's put at the back has the same bytes.
+- A write adds its bytes at the right end and keeps the others. It refuses just the values that don't fit, and then changes nothing. An integer, a varint or a size that's put before any chain reads back as the same value. An integer or a varint has the same bytes at the back as at the front.
 
-**Copies.** These proofs are about a log of copies, which each line that copies bytes adds to. They can't see a copy that isn't logged, such as those that Stet makes in a pool task or an isolated task.
-- No copy that you didn't ask for is of more bytes than the threshold. That covers adding, joining, splitting, slicing, dropping, reading a field and accepting a message.
+**Inboxes.** These are proved for a few types of message, and an inbox treats every type alike.
+- `read` and `back_out` leave the chain exactly as it was, and so does a `next` that's incomplete or refused. `accept` removes nothing after a `read` that failed.
+- Accepting a message never removes more bytes than the limit. That's checked on every read.
+- A message is never incomplete once as many bytes as the limit have arrived.
+- An inbox's limit never changes. With a negative one, every `read` is malformed at 0.
+
+That an inbox gives the right message or refusal, and removes just that message's bytes, is only tested. So is that a limit changes nothing for a message that the bytes within it settle, and that any other is too long at 0.
+
+**Copies.** These proofs are about a log of copies, which each line that copies bytes adds to. They can't see a copy that isn't logged, such as those that Stet makes in a pool task or an isolated task. They cover a chain's and a reader's calls, and an inbox's `accept`. An inbox's `append`, `append_copy`, `append_chain` and `next` hand their work to those, but aren't proved to copy no more.
+- No copy that you didn't ask for is of more bytes than the threshold. That covers adding, joining, splitting, slicing, dropping, reading a field and `accept`.
 - `copied()` is the total size of the chain's copies.
 - Adding a chunk above the threshold copies nothing, and adding any other copies at most the threshold.
 - A drop copies no more than the piece that it leaves at that end, and nothing if that's above the threshold. The same goes for what a split leaves behind.
-- The chain that a split returns has copied at most twice its piece at the cut, and nothing if that's above the threshold.
+- For the chain that it returns, a split copies at most twice the size of the piece beside the cut, and nothing if that piece is above the threshold.
 - A join or a slice copies at most twice the threshold for each piece of the chain that's joined or sliced. That they copy nothing for a piece above the threshold is only tested.
-- Writing an integer, a varint or a size copies at least its bytes, and at most those or the threshold.
-- `to_list` copies exactly the chain's size, and so does `compact` if it copies at all. `append_copy` and `prepend_copy` copy at least their bytes, and at most those or the threshold. `make_contiguous` copies nothing unless there's a seam, and then its count and at most twice the threshold more.
+- `append_copy`, `prepend_copy` and the writes copy the bytes that they add. In all they copy no more than those bytes or the threshold, whichever is larger.
+- `to_list` copies exactly the chain's size, and so does `compact` if it copies at all.
+- `make_contiguous(n)` copies nothing unless there's a seam in the first n bytes. Then it copies those, and at most twice the threshold more.
 
 **Memory**
 - `retained()` is the capacity of each of the chain's buffers plus the size of each different chunk that it refers to, whether or not the chain keeps a table of them. Chunks are told apart by their sizes and random 126-bit ids, and it's assumed that no two draw the same. That different chunks get different ids is only tested.
@@ -214,7 +221,10 @@ These times are from one run of bench/main.stet, which `stet build bench/main.st
 - No two neighbors are small together, and no small piece keeps a huge chunk alive.
 
 **Panics and loops**
-- Every loop ends, and no index, conversion or sum in the package can fail, whatever bytes a peer sends. There's one `panic` for a size above 2^56 or a `copied()` above 2^63, and one for a format that has swapped its reader for another and read past the inbox's end. That doesn't cover your format's own code, running out of memory or of room in a list or a map, or an argument outside its type, such as a negative limit for `slices`.
+- Every loop ends, and no index, conversion or sum in the package can fail, whatever bytes a peer sends.
+- The package calls `panic` in just two places. One is for a size above 2^56 or a `copied()` above 2^63. The other is for a format that has swapped its reader for another and read past the inbox's end.
+
+That doesn't cover running out of memory, or of room in a list or a map. Nor does it cover your format's own code, or an argument outside its type, such as a negative limit for `slices` or a width of 9. So check a peer's number before you convert it or use it as a width: `Int(reader.varint())` panics from 2^63 up.
 
 ## What's only tested
 - That the counts match real memory. Tests ask the allocator: a buffer takes exactly its capacity and never grows, a piece allocates just when it counts a move, and work on a large payload allocates too little to copy it. test/freeing.stet checks, under a memory limit, that dropped chunks are freed. test/overhead.stet checks that what a chain holds beyond `retained()` shrinks with it.
