@@ -21,3 +21,23 @@ README.md or NOTES.md names each of these, but each could hurt a user. The worst
 5. **A field just above the threshold keeps all of its chunk, whatever the inbox's limit.** A field of 257 bytes from a chunk of 64 MiB retains 64 MiB, under a limit of 1,000. Rule 2 asks for that, and `compact` is the way out.
 6. **A format that catches `:incomplete` depends on the packets, with no warning.** A line and then `literal("END") catch _ {}` takes 3 bytes of "ab\nEN" and 6 of "ab\nEND".
 7. **`retained()` is too low in a user's generated test that doesn't say `with chunkchain`.** Sixteen chunks of 300 bytes gave 4,500.
+
+## 2027-01-07, a second look
+**I found no bug.** I left what the review above had tried, and ran these from a project of my own:
+- An echo server on real sockets, with an inbox in each pool task. Its 32 clients sent 77 MB at once and got the same bytes back. Some messages held another as their body, and some clients ended with garbage or half a message.
+- Chunks made on several cores and in isolated tasks, which were each counted once. One chain that all cores sliced, one that four cores added to under a lock, and 9 GB through a task with 8 MiB of memory.
+- The same program built natively and for JavaScript, with the same answers and counts. It had random edits, integers around each power of two, a field of 5 GB, and 1,000 streams of nested Redis messages near their limit. A Wasm build compiles, but I didn't run it.
+- 6 million tries of formats that choose each field by what they've read, catch or rewrite failures and read inside fields. Each try gave what a new inbox gives for the same bytes.
+- Lists nested a million deep, and the memory beyond `retained()` at each step of a drain, which reached 79% of what README.md allows.
+- Times at three sizes for long literals, putting bytes back, very uneven pieces and a threshold of 1 GiB. They grew about as the input did, apart from items 1 and 2 below.
+- An inbox with no limit, against the version before limits. Integers and counted fields take the same time. Short delimited lines take about 45 ns where they took 42, on a noisy machine.
+
+### For the owner to decide
+These are in addition to the seven above. None breaks a rule, but each could hurt a user. The worst is first.
+
+1. **A join takes time for each piece of its argument, even if the other chain is tiny or empty.** README.md says that a join pays for the pieces that it moves, but not which way round to write one. Gathering 20,000 packets of 1,460 bytes takes 13 ms by `all.append_chain(packet)`, and 23 seconds by `packet.prepend_chain(all)`, for the same bytes. Twice the packets take three to five times as long. Should a join move the shorter chain?
+2. **Only an inbox that keeps its chain waits in linear time.** With a new `Reader` after each packet of 1,460 bytes, waiting for the end of a line takes 0.3 seconds for 3.65 MB and 4.9 seconds for 14.6 MB. So does taking the chain and giving it to a new inbox after each packet, which is README.md's way to change a format's settings.
+3. **README.md's receive loop loses a last message that's cut short, with no warning.** Put `output.drop_back(1)` before its call of `receive`, and the sample prints nothing and exits with 0. The bytes are still in `inbox.chain`, but README.md never says to look there when a stream ends.
+4. **That loop never ends if a message has no bytes.** With the format `reader.bytes(0)`, `next` gave 10 million messages from an empty chain before I stopped it. The ticket asks that such a message is read. But a peer could cause it, if you give the format a size from an earlier header.
+5. **A message can take 67 times its limit in memory.** A head of 524,287 lines of "a\n" fits a limit of 1 MiB. As a list of chains it holds 70 MB, while their `retained()` adds up to 0.5 MB. Should README.md say that each field takes about 130 bytes?
+6. **A fault inside a field is reported at its place in that field.** The format is 10 required bytes, a field counted by 1 byte, and `delimited(",", 2)` on a `Reader` of that field. With "abcdef" as the field it's too long at 0, though those bytes start at 11. That's also the error for a message over its limit, though this one has 17 bytes and the limit is 100.
