@@ -8,14 +8,14 @@ import ./plain_fields { Field, Outcome, Rule, Value, is_incomplete, read_message
 
 fn read_value(edit reader: Reader, field: Field) -> Value {
   match field {
-    :unsigned(width, order) => return :number(reader.unsigned(width, order))
-    :signed(width, order) => return :number(reader.signed(width, order))
+    :unsigned(width, order) => return :number(reader.unsigned(Int(width), order))
+    :signed(width, order) => return :number(reader.signed(Int(width), order))
     :varint => return :number(reader.varint())
     :signed_varint => return :number(reader.signed_varint())
-    :bytes(count) => return :bytes(flat(reader.bytes(count)))
+    :bytes(count) => return :bytes(flat(reader.bytes(Int(count))))
     :counted(kind, limit) => return :bytes(flat(reader.counted(kind, limit)))
     :delimited(delimiter, limit) => return :bytes(flat(reader.delimited(delimiter, limit)))
-    :skip(count) => reader.skip(count)
+    :skip(count) => reader.skip(Int(count))
     :literal(expected) => reader.literal(expected)
   }
 
@@ -114,6 +114,26 @@ test "any bytes, in any format, with any limit" (
 ) with chunkchain {
   var rng = random.new(seed)
   check_stream(stream, rules, limit, edit rng)
+}
+
+// A wrong conversion would show near a power of two.
+test "any number that a peer can send, as a width or a size" {
+  power = each<i128>(0, 8, 1 << 32, 1 << 56, 1 << 63, 1 << 64, -(1 << 63), 1 << 126)
+  number = power + each(-1..=1)
+  fields: List<Field> = [
+    :unsigned(number, :big),
+    :signed(number, :little),
+    :bytes(number),
+    :skip(number),
+  ]
+
+  var rng = random.new(0)
+  for sized in fields {
+    rules = [Field.skip(1), sized].map(field => Rule { field, is_optional: false })
+    stream = rng.bytes(20)
+    check_stream(stream, rules, none, edit rng)
+    check_stream(stream, rules, 10, edit rng)
+  }
 }
 
 // With so few different bytes, counts are often within their limits and delimiters often match.

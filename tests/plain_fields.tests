@@ -1,15 +1,16 @@
 // The plain version of reading a message, from one flat array. It remembers nothing between tries,
 // and shares no code with the real one.
 
-import chunkchain { ByteOrder, CountKind, ReadError, ReadErrorKind, Width }
+import chunkchain { ByteOrder, CountKind, ReadError, ReadErrorKind }
 
+// A width or a count may be any number that a read returns, whether it's signed or unsigned.
 pub type Field =
-  | unsigned(Width, ByteOrder)
-  | signed(Width, ByteOrder)
+  | unsigned(i128, ByteOrder)
+  | signed(i128, ByteOrder)
   | varint
   | signed_varint
-  | bytes(Int)
-  | skip(Int)
+  | bytes(i128)
+  | skip(i128)
   | literal(List<u8>)
   | counted(CountKind, Int)
   | delimited(List<u8>, Int)
@@ -56,10 +57,10 @@ fn read_fields(bytes: [u8], rules: [Rule]) -> Outcome {
 // Returns the field's value and the number of bytes that it takes.
 fn read_field(rest: [u8], field: Field) -> (Value, Int) fails ReadErrorKind {
   match field {
-    :unsigned(width, order) => (:number(unsigned(rest, width, order)), width)
+    :unsigned(width, order) => (:number(unsigned(rest, width, order)), Int(width))
     :signed(width, order) => {
       (number, range) = (unsigned(rest, width, order), i128(1) << (8 * width))
-      (:number(if number < range / 2 { number } else { number - range }), width)
+      (:number(if number < range / 2 { number } else { number - range }), Int(width))
     }
     :varint => {
       (number, size) = varint(rest)
@@ -69,7 +70,7 @@ fn read_field(rest: [u8], field: Field) -> (Value, Int) fails ReadErrorKind {
       (number, size) = varint(rest)
       (:number(if number % 2 == 0 { number / 2 } else { -(number + 1) / 2 }), size)
     }
-    :bytes(count) => (:bytes(first(rest, count)), count)
+    :bytes(count) => (:bytes(first(rest, count)), Int(count))
     :skip(count) => (:nothing, first(rest, count).size)
     :literal(expected) => {
       if not expected.starts_with(rest.first_items(expected.size)) { fail :malformed }
@@ -80,12 +81,15 @@ fn read_field(rest: [u8], field: Field) -> (Value, Int) fails ReadErrorKind {
   }
 }
 
-fn first(rest: [u8], count: Int) -> [u8] fails ReadErrorKind {
+fn first(rest: [u8], count: i128) -> [u8] fails ReadErrorKind {
   if count < 0 { fail :malformed }
-  rest.slice(0, count) else fail :incomplete
+  if count > rest.size { fail :incomplete }
+  rest[..Int(count)]
 }
 
-fn unsigned(rest: [u8], width: Width, order: ByteOrder) -> i128 fails ReadErrorKind {
+fn unsigned(rest: [u8], width: i128, order: ByteOrder) -> i128 fails ReadErrorKind {
+  if width < 1 or width > 8 { fail :malformed }
+
   var number: i128 = 0
   for index, byte in first(rest, width) {
     number += i128(byte) << (8 * if order is :little { index } else { width - 1 - index })
@@ -113,7 +117,7 @@ fn counted(rest: [u8], kind: CountKind, limit: Int) -> (Value, Int) fails ReadEr
   }
 
   if count > limit { fail :too_long }
-  (:bytes(first(rest[size..], Int(count))), size + Int(count))
+  (:bytes(first(rest[size..], count)), size + Int(count))
 }
 
 fn delimited(rest: [u8], delimiter: [u8], limit: Int) -> (Value, Int) fails ReadErrorKind {
