@@ -30,7 +30,7 @@ The owner has settled how far rules 2, 3 and 9 go, and README.md gives the limit
 - A search may start before the front, which means the front. An empty needle is found at the start of the search, unless that's past the end.
 - A negative limit for `slices` is the caller's mistake, and panics. So a send window that can go below 0 needs `max(window, 0)`.
 - A chain holds at most 2^56 bytes, as any `Size` does, and at most 2^63 can be copied for it. Beyond that it panics. Any number can pass through it.
-- A negative number of bytes or a negative limit is malformed before any byte has arrived, and even with an empty delimiter.
+- A negative number of bytes, a negative limit or a width outside 1 to 8 is malformed before any byte has arrived, and even with an empty delimiter.
 - A counted field starts at its count, so that's where it's reported, whether its count or its body fails.
 - A message of a few fields takes time that's linear in its size, however small its packets and however long its delimiters.
 - An inbox's limit is on each message, and counts all that accepting it would remove. A longer message is too long at 0, and so is one that's incomplete once that many bytes have arrived. With fewer it's incomplete, even if a count shows that it won't fit.

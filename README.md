@@ -97,7 +97,7 @@ fn main() {
 
 | A `Reader`'s call | What it reads |
 |-|-|
-| `unsigned(width, order)`, `signed(width, order)` | An integer of 1 to 8 bytes. |
+| `unsigned(width, order)`, `signed(width, order)` | An integer of 1 to 8 bytes. Any other width is malformed, without waiting for its bytes. |
 | `varint()`, `signed_varint()` | A 64-bit varint, which is zigzag if it's signed. It may be padded, but a tenth byte above 1 is malformed. |
 | `bytes(n)`, `skip(n)` | n bytes, which are returned or passed over. |
 | `literal(bytes)` | Bytes that must come next. They're malformed as soon as one that has arrived differs. |
@@ -106,6 +106,8 @@ fn main() {
 | `place()` | Nothing. It returns the number of bytes that have been read. |
 
 A field of bytes is a chain, made as a `slice` is, and stays good whatever happens to its source. A read that fails leaves the place unchanged. Its `ReadError` has a `kind`, which is `:incomplete`, `:too_long` or `:malformed`, and `at`, which is where the field starts in the message. A negative n or limit is malformed.
+
+A width or an n can be any integer that a read returned, so pass it on as it is, as in `reader.bytes(reader.varint())`. A huge n is incomplete like any other, until the inbox's limit refuses it. If the peer chooses a count's width, read the count with `unsigned`, since the width in `:fixed` has to be 1 to 8.
 
 | An `Inbox`'s call | What it does |
 |-|-|
@@ -191,7 +193,7 @@ These times are from one run of bench/main.stet, which `stet build bench/main.st
 - `slices` lists the first bytes in order, with no empty slice. It keeps to both limits, and stops only at one of them or at the end. `piece_count()` slices are enough for the whole chain.
 
 **Fields**
-- Each of a `Reader`'s reads gives the value, the size or the failure that it would on a flat array, wherever the seams are. A failure says where its field starts, and keeps the place. No read changes the chain.
+- Each of a `Reader`'s reads gives the value, the size or the failure that it would on a flat array, wherever the seams are, and whatever width or number of bytes it's given. A failure says where its field starts, and keeps the place. No read changes the chain.
 - A field that's whole, too long or malformed stays that way, with the same size, whatever arrives after it.
 - A counted or delimited field is never above its limit. A delimited one is only incomplete while fewer bytes than the limit and the delimiter have arrived.
 - A write adds its bytes at the right end and keeps the others. It refuses just the values that don't fit, and then changes nothing. An integer, a varint or a size that's put before any chain reads back as the same value. An integer or a varint has the same bytes at the back as at the front.
@@ -224,7 +226,7 @@ That an inbox gives the right message or refusal, and removes just that message'
 - Every loop ends, and no index, conversion or sum in the package can fail, whatever bytes a peer sends.
 - The package calls `panic` in just two places. One is for a size above 2^56 or a `copied()` above 2^63. The other is for a format that has swapped its reader for another and read past the inbox's end.
 
-That doesn't cover running out of memory, or of room in a list or a map. Nor does it cover your format's own code, or an argument outside its type, such as a negative limit for `slices` or a width of 9. So check a peer's number before you convert it or use it as a width: `Int(reader.varint())` panics from 2^63 up.
+That doesn't cover running out of memory, or of room in a list or a map. Nor does it cover your format's own code, or an argument outside its type, such as a negative limit for `slices`, or a width of 9 in `:fixed` or in a chain's own reads and writes. So don't convert a peer's number unchecked: `Int(reader.varint())` panics from 2^63 up.
 
 ## What's only tested
 - That the counts match real memory. Tests ask the allocator: a buffer takes exactly its capacity and never grows, a piece allocates just when it counts a move, and work on a large payload allocates too little to copy it. test/freeing.stet checks, under a memory limit, that dropped chunks are freed. test/overhead.stet checks that what a chain holds beyond `retained()` shrinks with it.

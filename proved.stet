@@ -21,6 +21,7 @@ pub proof fn later_bytes_change_nothing(
 ) {
   spec all = rest + later
   claim stands(verdict.for_bytes(rest, number), verdict.for_bytes(all, number))
+  claim stands(verdict.for_integer(rest, number), verdict.for_integer(all, number))
   claim stands(verdict.for_literal(rest, given), verdict.for_literal(all, given))
   claim stands(verdict.for_varint(rest), verdict.for_varint(all))
   claim stands(verdict.for_counted(rest, kind, number), verdict.for_counted(all, kind, number))

@@ -1,4 +1,7 @@
 // Reads a message's fields in order, from the front of a chain.
+//
+// A width or a count of bytes is an i128, since both a u64 and an Int widen to that. So a format
+// can pass on any number that it has read, with no conversion that a peer could make panic.
 
 pub module
 
@@ -100,15 +103,21 @@ fn Reader.incomplete(edit self, size: i128, take watch: Watch = :nothing) -> Rea
 
 internal fn Reader.into_shortfalls(take self) -> List<Shortfall> { take @shortfalls }
 
-pub fn Reader.unsigned(edit self, width: Width, order: ByteOrder) -> u64 fails ReadError {
-  spec outcome = verdict.for_bytes(old @rest(), width)
+// Reads an integer of 1 to 8 bytes. Any other width is malformed.
+pub fn Reader.unsigned(edit self, width: i128, order: ByteOrder) -> u64 fails ReadError {
+  spec outcome = verdict.for_integer(old @rest(), width)
   claim if fails ReadError(error) { @reports(error, outcome) }
   claim if succeeds { outcome == :whole(@place - old @place) }
   claim if succeeds { result == number_in(@since(old @place), order) }
 
-  value = @peek_unsigned(width, order)
-  @place += width
+  size = @checked_width(width)
+  value = @peek_unsigned(size, order)
+  @place += size
   value
+}
+
+inline fn Reader.checked_width(self, width: i128) -> Width fails ReadError {
+  if 1 <= width <= 8 { Width(width) } else { fail @error(:malformed) }
 }
 
 inline fn Reader.peek_unsigned(edit self, width: Width, order: ByteOrder) -> u64 fails ReadError {
@@ -117,17 +126,18 @@ inline fn Reader.peek_unsigned(edit self, width: Width, order: ByteOrder) -> u64
 }
 
 // Reads an integer in two's complement.
-pub fn Reader.signed(edit self, width: Width, order: ByteOrder) -> Int fails ReadError {
-  spec outcome = verdict.for_bytes(old @rest(), width)
+pub fn Reader.signed(edit self, width: i128, order: ByteOrder) -> Int fails ReadError {
+  spec outcome = verdict.for_integer(old @rest(), width)
   claim if fails ReadError(error) { @reports(error, outcome) }
   claim if succeeds { outcome == :whole(@place - old @place) }
   claim if succeeds {
     result == twos_complement(number_in(@since(old @place), order), width)
   }
 
-  if width > @unread() { fail @incomplete(width) }
-  value = @chain.signed(@place, width, order) else never
-  @place += width
+  size = @checked_width(width)
+  if size > @unread() { fail @incomplete(size) }
+  value = @chain.signed(@place, size, order) else never
+  @place += size
   value
 }
 
@@ -187,7 +197,7 @@ inline fn Reader.peek_varint(edit self) -> (u64, Size) fails ReadError {
 }
 
 // Returns the next count bytes, as a slice of the chain.
-pub fn Reader.bytes(edit self, count: Int) -> Chain fails ReadError {
+pub fn Reader.bytes(edit self, count: i128) -> Chain fails ReadError {
   spec outcome = verdict.for_bytes(old @rest(), count)
   claim if fails ReadError(error) { @reports(error, outcome) }
   claim if succeeds { outcome == :whole(@place - old @place) }
@@ -198,14 +208,16 @@ pub fn Reader.bytes(edit self, count: Int) -> Chain fails ReadError {
   @chain.slice(start, @place) else never
 }
 
-pub fn Reader.skip(edit self, count: Int) fails ReadError {
+pub fn Reader.skip(edit self, count: i128) fails ReadError {
   spec outcome = verdict.for_bytes(old @rest(), count)
   claim if fails ReadError(error) { @reports(error, outcome) }
   claim if succeeds { outcome == :whole(@place - old @place) }
 
   if count < 0 { fail @error(:malformed) }
-  if count > @unread() { fail @incomplete(count) }
-  @place += count
+
+  // No chain can reach the largest u64, so waiting for that many bytes is waiting for any more.
+  if count > @unread() { fail @incomplete(min(count, u64.max_value())) }
+  @place += Int(count)
 }
 
 // Passes over bytes that must come next. They're malformed as soon as one that has arrived differs.
@@ -241,7 +253,7 @@ pub fn Reader.counted(edit self, kind: CountKind, limit: Int) -> Chain fails Rea
   if count > u64(limit) { fail @error(:too_long) }
   if Int(count) > @unread() - count_size { fail @incomplete(i128(count) + count_size) }
   @place += count_size
-  @bytes(Int(count))
+  @bytes(count)
 }
 
 // Returns the bytes before the first match of a delimiter, and passes over that too. The limit is

@@ -13,6 +13,10 @@ pub spec fn for_bytes(rest: [u8], count: Int) -> Verdict {
   if count <= rest.size { :whole(count) } else { :failed(:incomplete) }
 }
 
+pub spec fn for_integer(rest: [u8], width: Int) -> Verdict {
+  if 1 <= width <= 8 { for_bytes(rest, width) } else { :failed(:malformed) }
+}
+
 pub spec fn for_literal(rest: [u8], expected: [u8]) -> Verdict {
   agrees = every k in 0..min(rest.size, expected.size) { rest[k] == expected[k] }
   if agrees { for_bytes(rest, expected.size) } else { :failed(:malformed) }

@@ -8,14 +8,14 @@ import ./plain_fields { Field, Outcome, Rule, Value, is_incomplete, read_message
 
 fn read_value(edit reader: Reader, field: Field) -> Value {
   match field {
-    :unsigned(width, order) => return :number(reader.unsigned(Int(width), order))
-    :signed(width, order) => return :number(reader.signed(Int(width), order))
+    :unsigned(width, order) => return :number(reader.unsigned(width, order))
+    :signed(width, order) => return :number(reader.signed(width, order))
     :varint => return :number(reader.varint())
     :signed_varint => return :number(reader.signed_varint())
-    :bytes(count) => return :bytes(flat(reader.bytes(Int(count))))
+    :bytes(count) => return :bytes(flat(reader.bytes(count)))
     :counted(kind, limit) => return :bytes(flat(reader.counted(kind, limit)))
     :delimited(delimiter, limit) => return :bytes(flat(reader.delimited(delimiter, limit)))
-    :skip(count) => reader.skip(Int(count))
+    :skip(count) => reader.skip(count)
     :literal(expected) => reader.literal(expected)
   }
 

@@ -1,10 +1,10 @@
-// Formats that take a width or a size from the peer.
+// Formats that take a width or a size from the peer, and pass it on unconverted.
 
 import chunkchain { Chain, Inbox, ReadError, Reader }
 import ./helpers { arrived, flat, hex }
 
 fn sized_integer(edit reader: Reader, is_signed: Bool) -> i128 {
-  width = Int(reader.unsigned(1, :big))
+  width = reader.unsigned(1, :big)
   if is_signed { reader.signed(width, :big) } else { reader.unsigned(width, :big) }
 }
 
@@ -22,7 +22,7 @@ test "a width outside 1 to 8 is malformed, without waiting for its bytes" {
 }
 
 fn masked(edit reader: Reader) -> Chain {
-  size = Int(reader.varint())
+  size = reader.varint()
   reader.skip(4)
   reader.bytes(size)
 }
