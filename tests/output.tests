@@ -1,3 +1,4 @@
+import chunkchain { Chain, Chunk }
 import ./helpers { chain_of, show }
 
 test "slices keeps to both of its limits" {
@@ -6,6 +7,22 @@ test "slices keeps to both of its limits" {
   expect show(chain.slices(9, max_bytes: 5)) == "head|b"
   expect show(chain.slices(9, max_bytes: 8)) == "head|body"
   expect chain.slices(0).is_empty() and chain.slices(9, max_bytes: 0).is_empty()
+}
+
+fn listed_sizes(max_count: i128, max_bytes: i128) -> List<Size> {
+  var chain = Chain()
+  for _ in 0..3 { chain.append(Chunk(List.filled(1000, u8(0)))) }
+  chain.slices(Int(max_count), Int(max_bytes)).map(bytes => bytes.size)
+}
+
+test "a negative limit acts as 0" {
+  expect listed_sizes(16, -1) == [] and listed_sizes(-1, 100) == []
+}
+
+test "a limit that's larger than the chain is no limit" {
+  expect listed_sizes(16, 1500) == [1000, 500]
+  largest = each<i128>(Int.max_value(), u64.max_value())
+  expect listed_sizes(largest, largest) == [1000, 1000, 1000]
 }
 
 test "short writes send every byte once, and in order" {
