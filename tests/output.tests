@@ -1,5 +1,5 @@
 import chunkchain { Chain, Chunk }
-import ./helpers { chain_of, show }
+import ./helpers { chain_of, cut_up, show }
 
 test "slices keeps to both of its limits" {
   chain = chain_of(["head", "body", "tail"])
@@ -23,6 +23,25 @@ test "a limit that's larger than the chain is no limit" {
   expect listed_sizes(16, 1500) == [1000, 500]
   largest = each<i128>(Int.max_value(), u64.max_value())
   expect listed_sizes(largest, largest) == [1000, 1000, 1000]
+}
+
+test "any two limits list as much of the front as both allow" (
+  bytes: List<u8>,
+  seams: Int,
+  max_count: i128,
+  max_bytes: i128,
+) {
+  chain = cut_up(bytes, seams)
+  var expected = List<[u8]>(), total = 0
+  for piece in chain.slices(chain.piece_count()) {
+    if expected.size >= max_count or total >= max_bytes { break }
+    expected.push(
+      if total + piece.size > max_bytes { piece[..Int(max_bytes) - total] } else { piece }
+    )
+    total += piece.size
+  }
+
+  expect chain.slices(Int(max_count), Int(max_bytes)) == expected
 }
 
 test "short writes send every byte once, and in order" {
