@@ -11,7 +11,7 @@ None.
 5. However short my writes are, every byte goes out once and in order, and I'm never given more slices than I asked for.
 6. Asking for bytes that haven't arrived changes nothing, and doesn't crash.
 7. I get the same messages and the same refusals however the bytes are cut into packets, and an unfinished or refused message consumes nothing.
-8. Whatever I write reads back as the same value, and no bytes from a peer can crash a read.
+8. Whatever I write reads back as the same value, and no bytes or numbers from a peer can crash a read or a listing of slices.
 9. Reading or framing a field never copies a piece above the threshold, and the counts stay exact.
 10. I'm never given a message that's larger than my limit.
 11. I'm never told that a message is incomplete once as many bytes as my limit have arrived.
@@ -28,7 +28,6 @@ The owner has settled how far rules 2, 3 and 9 go, and README.md gives the limit
 - A small chunk goes by the same rules as any other piece, so adding one may copy it and its neighbor.
 - A split or a slice has its source's policy. Bytes that are joined to a chain take on that chain's policy. If their buffer is huge under it, a small neighbor may be copied twice: into that buffer, and out again.
 - A search may start before the front, which means the front. An empty needle is found at the start of the search, unless that's past the end.
-- A negative limit for `slices` is the caller's mistake, and panics. So a send window that can go below 0 needs `max(window, 0)`.
 - A chain holds at most 2^56 bytes, as any `Size` does, and at most 2^63 can be copied for it. Beyond that it panics. Any number can pass through it.
 - A negative number of bytes, a negative limit or a width outside 1 to 8 is malformed before any byte has arrived, and even with an empty delimiter.
 - A counted field starts at its count, so that's where it's reported, whether its count or its body fails.

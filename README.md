@@ -37,7 +37,7 @@ Positions count from the front of the chain. A call that returns none or fails h
 | `split_front(n)`, `split_back(n)` | Removes n bytes and returns them as a chain, or none if there aren't n. |
 | `slice(start, end)` | Returns a chain that shares those bytes, or none. A Chain is never copied implicitly, so use this to get a second one. |
 | `advance(n)`, `drop_back(n)` | Drops n bytes, or fails with `OutOfRange`. |
-| `slices(max_count, max_bytes)` | Lists the front for a write. `max_bytes` is optional. |
+| `slices(max_count, max_bytes)` | Lists the front for a write. `max_bytes` is optional. Each limit can be any integer: a negative one acts as 0, and one that's larger than the chain is no limit. |
 | `front()` | Returns the bytes up to the first seam. |
 | `get(at)`, `be16(at)`, `be32`, `be64`, `le16`, `le32`, `le64` | Reads a byte or an unsigned integer, or returns none. |
 | `unsigned(at, width, order)`, `signed(at, width, order)` | Reads an integer of 1 to 8 bytes, in `:big` or `:little` order. |
@@ -190,7 +190,7 @@ These times are from one run of bench/main.stet, which `stet build bench/main.st
 **The bytes**
 - Appending, prepending, joining, splitting, slicing, dropping and the copies that you ask for give the same bytes as on a flat array, and `size()` is that array's size. They refuse just the counts that are out of range, and then change nothing.
 - `get`, `be16` to `le64`, `unsigned`, `signed`, `find`, `find_bytes` and `starts_with` give a flat array's answers. Your own proofs can build on that, as `next_message` does in demo/main.stet.
-- `slices` lists the first bytes in order, with no empty slice. It keeps to both limits, and stops only at one of them or at the end. `piece_count()` slices are enough for the whole chain.
+- `slices` lists the first bytes in order, with no empty slice. It keeps to both limits, whatever integers they are, with a negative one taken as 0. It stops only at one of them or at the end. `piece_count()` slices are enough for the whole chain.
 
 **Fields**
 - Each of a `Reader`'s reads gives the value, the size or the failure that it would on a flat array, wherever the seams are, and whatever width or number of bytes it's given. A failure says where its field starts, and keeps the place. No read changes the chain.
@@ -226,7 +226,7 @@ That an inbox gives the right message or refusal, and removes just that message'
 - Every loop ends, and no index, conversion or sum in the package can fail, whatever bytes a peer sends.
 - The package calls `panic` in just two places. One is for a size above 2^56 or a `copied()` above 2^63. The other is for a format that has swapped its reader for another and read past the inbox's end.
 
-That doesn't cover running out of memory, or of room in a list or a map. Nor does it cover your format's own code, or an argument outside its type, such as a negative limit for `slices`, or a width of 9 in `:fixed` or in a chain's own reads and writes. So don't convert a peer's number unchecked: `Int(reader.varint())` panics from 2^63 up.
+That doesn't cover running out of memory, or of room in a list or a map. Nor does it cover your format's own code, or an argument outside its type, such as a width of 9 in `:fixed` or in a chain's own reads and writes. So don't convert a peer's number unchecked: `Int(reader.varint())` panics from 2^63 up.
 
 ## What's only tested
 - That the counts match real memory. Tests ask the allocator: a buffer takes exactly its capacity and never grows, a piece allocates just when it counts a move, and work on a large payload allocates too little to copy it. test/freeing.stet checks, under a memory limit, that dropped chunks are freed. test/overhead.stet checks that what a chain holds beyond `retained()` shrinks with it.

@@ -205,21 +205,23 @@ pub fn Chain.front(self) -> [u8] {
 }
 
 // Lists the front of the chain for a gathering write, as at most max_count slices that hold at most
-// max_bytes between them. None of the slices is empty.
-pub fn Chain.slices(self, max_count: Size, max_bytes: Size? = none) -> List<[u8]> {
-  claim result.size <= max_count and every bytes in result { bytes.size > 0 }
+// max_bytes between them. None of the slices is empty. A limit may be any integer, such as a peer's
+// send window, and a negative one acts as 0.
+pub fn Chain.slices(self, max_count: i128, max_bytes: i128? = none) -> List<[u8]> {
+  claim result.size <= max(max_count, 0) and every bytes in result { bytes.size > 0 }
   claim result.flat_map(bytes => bytes).is_prefix_of(@contents())
-  spec limit = min(max_bytes else @size(), @size())
+  spec limit = min(max(max_bytes else @size(), 0), @size())
   claim result.flat_map(bytes => bytes).size <= limit
-  claim result.size == max_count or result.flat_map(bytes => bytes).size == limit
+  claim result.size == max(max_count, 0) or result.flat_map(bytes => bytes).size == limit
   claim if max_count >= @piece_count() { result.flat_map(bytes => bytes).size == limit }
 
-  var listed = List<[u8]>(), room = max_bytes else @size()
-  listed.reserve(min(min(max_count, @pieces.count()), room))
-  for index in 0..min(max_count, @pieces.count()) {
+  count = Size(max_count.clamp(0, @pieces.count()))
+  var listed = List<[u8]>(), room = Size((max_bytes else @size()).clamp(0, @size()))
+  listed.reserve(min(count, room))
+  for index in 0..count {
     invariant listed.flat_map(bytes => bytes)
       == @contents()[..min(limit, @pieces.bytes_before(index).size)]
-    invariant listed.flat_map(bytes => bytes).size + room == (max_bytes else @size())
+    invariant listed.flat_map(bytes => bytes).size + room == limit
 
     proof piece_list.piece_is_in_place(@pieces, index)
     if room == 0 { break }

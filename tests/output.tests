@@ -12,7 +12,7 @@ test "slices keeps to both of its limits" {
 fn listed_sizes(max_count: i128, max_bytes: i128) -> List<Size> {
   var chain = Chain()
   for _ in 0..3 { chain.append(Chunk(List.filled(1000, u8(0)))) }
-  chain.slices(Int(max_count), Int(max_bytes)).map(bytes => bytes.size)
+  chain.slices(max_count, max_bytes).map(bytes => bytes.size)
 }
 
 test "a negative limit acts as 0" {
@@ -41,7 +41,7 @@ test "any two limits list as much of the front as both allow" (
     total += piece.size
   }
 
-  expect chain.slices(Int(max_count), Int(max_bytes)) == expected
+  expect chain.slices(max_count, max_bytes) == expected
 }
 
 test "short writes send every byte once, and in order" {
