@@ -40,3 +40,30 @@ test "a stream that lacks its last byte is incomplete" {
 }
 
 test "a stream with no packets is no error" { expect received([], 1460) == (0, none) }
+
+test "wherever a stream ends, each message that it began is printed or reported" {
+  // The size of each field of three messages. A topic has its delimiter, and a body has its count.
+  field_sizes = [[4, 6, 4], [4, 2, 1], [4, 3, 202]]
+  stream = concat([message_with("news", 3), message_with("", 0), message_with("a", 200)])
+  packet_size = each(1, 7, 1460)
+  var end = 0
+  for earlier, sizes in field_sizes {
+    var at = 0
+    for size in sizes {
+      for arrived in 0..size {
+        failure: ReadError? = if at + arrived > 0 {
+          ReadError { kind: :incomplete, at }
+        } else {
+          none
+        }
+
+        expect received(stream[..end], packet_size) == (earlier, failure)
+        end += 1
+      }
+
+      at += size
+    }
+  }
+
+  expect end == stream.size and received(stream, packet_size) == (3, none)
+}
