@@ -1,7 +1,7 @@
 // A program that uses the package. One side puts a length before each payload and writes it out.
 // The other takes whole messages off the front of whatever has arrived.
 
-import chunkchain { Chain, Chunk }
+import chunkchain { Chain, Chunk, ReadError }
 
 // The pretend socket accepts this many bytes in a write, so messages arrive in parts.
 const socket_room = 1460
@@ -65,4 +65,7 @@ fn main() {
       Console.print("received: {counts(message)}{ending}")
     }
   }
+
+  // Any bytes that are left when the stream ends are an unfinished message.
+  if not input.is_empty() { fail ReadError { kind: :incomplete, at: 0 } }
 }

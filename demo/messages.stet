@@ -14,7 +14,8 @@ fn read_message(edit reader: Reader) -> Message {
   Message { topic, body }
 }
 
-// This fails with a ReadError if a message is too long or malformed. Then close the connection.
+// This fails with a ReadError if a message is too long or malformed, or is incomplete when the
+// stream ends. Then close the connection.
 fn receive(packets: [Chunk]) {
   var inbox = Inbox(read_message, limit: max_message)
   for packet in packets {
@@ -23,6 +24,9 @@ fn receive(packets: [Chunk]) {
       Console.print("{message.topic.size()} bytes of topic, {message.body.size()} of body")
     }
   }
+
+  // Any bytes that are left are an unfinished message, so reading it fails and says where.
+  if not inbox.chain.is_empty() { _ = inbox.read() }
 }
 
 fn main() {
