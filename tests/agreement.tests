@@ -2,6 +2,7 @@
 
 import chunkchain { Chain, Chunk, Policy }
 import random
+import sim
 import ./plain { End, PlainChain, Run }
 
 type Twins { chain: Chain, plain: PlainChain }
@@ -110,6 +111,47 @@ test "a chain agrees with the plain version, whatever is done to it" (seed: u16)
     current.check()
     spare.check()
   }
+}
+
+fn twins_with(piece_count: Size, policy: Policy, edit rng: random.Rng) -> Twins {
+  var twins = Twins(policy)
+  while twins.chain.piece_count() < piece_count {
+    (end, bytes) = (End.all[rng.below(2)], rng.bytes(any_size(edit rng, policy)))
+    if rng.below(2) == 0 { twins.add(end, TwinChunks(bytes)) } else { twins.add_copy(end, bytes) }
+  }
+
+  twins
+}
+
+test "a join agrees with the plain version, whichever chain is longer" (seed: u16) with chunkchain {
+  var rng = random.new(seed)
+  policy = any_policy(edit rng)
+  var joined = Twins(policy)
+  for _ in 0..8 {
+    // The other's policy is often the same, and often differs in just its ratio.
+    other_policy = Policy { ..policy, huge_ratio: policy.huge_ratio + 10 * rng.below(2) }
+    joined.join(End.all[rng.below(2)], twins_with(rng.below(14), other_policy, edit rng))
+    joined.check()
+    joined.drop(End.all[rng.below(2)], rng.below(joined.chain.size() + 1))
+    joined.check()
+  }
+}
+
+// Pieces that are moved need room in their new chain, so the allocator shows how many there were.
+test "a join with the same policy moves only the shorter chain" (seed: u8) with chunkchain {
+  var rng = random.new(seed)
+  policy = any_policy(edit rng)
+  var first = twins_with(rng.below(6), policy, edit rng), second = twins_with(140, policy, edit rng)
+  if rng.below(2) == 0 { swap(edit first, edit second) }
+
+  end = End.all[rng.below(2)]
+  allocated = sim.bytes_allocated(() => {
+    other = replace(edit second.chain, Chain())
+    if end is :front { first.chain.prepend_chain(other) } else { first.chain.append_chain(other) }
+  })
+
+  // The longer chain's list and table still have room at this length, so only a merge allocates.
+  expect allocated <= 2 * policy.copy_threshold
 }
 
 // The messages are mostly short, as in bench/relay.stet.
