@@ -167,7 +167,7 @@ How much room a buffer has may change from one version to the next. The counts w
 - In a pool task, such as a server's request, or in an isolated task, every new chunk is copied once. That includes those that the chain makes. So there, `append_copy`, `prepend_copy`, `make_contiguous` and `compact` copy a piece above the threshold twice, and count it once. And joining a chain that has a higher threshold copies each of its buffers whose piece is above this chain's.
 
 ## Speed
-Adding a chunk takes constant time (amortized), and so do the three counts. A read takes time that's at most logarithmic in the number of pieces. Drops, splits, slices and joins take time for each piece that they move, and a search is linear in the bytes that it passes.
+Adding a chunk takes constant time (amortized), and so do the three counts. A read takes time that's at most logarithmic in the number of pieces. Drops, splits and slices take time for each piece that they move, and a search is linear in the bytes that it passes. A join at either end takes time for the chain that has fewer pieces, if the two have the same policy. Otherwise it takes time for each piece of its argument.
 
 A chain of one or two pieces allocates no list of them. One that grows past ten starts a table of its chunks, which is what makes `retained()` quick. That adds 20 to 90 ns for each piece of a chunk that passes through it, even if you never ask for the count.
 
@@ -237,4 +237,4 @@ That doesn't cover running out of memory, or of room in a list or a map. Nor doe
 - That tasks can share a chunk.
 - That an inbox gives the same messages and refusals however the bytes are cut, since that depends on its knowing when to run the format again. tests/packets.tests compares every try with a plain reader that remembers nothing, on generated formats, streams, limits and cuts.
 - Where the seams fall, and exactly how much each call copies within the limits above. Both are compared with a plain version of a chain in tests/plain.tests, on generated steps and on a relay's traffic.
-- Speed. test/large.stet and test/messages.stet run inputs that would take far longer if the work grew faster than they do.
+- Speed. test/large.stet, test/joins.stet and test/messages.stet run inputs that would take far longer if the work grew faster than they do.

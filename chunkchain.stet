@@ -146,7 +146,11 @@ pub inline fn Chain.append_chain(edit self, take other: Chain) uses Random {
 
   Chain { pieces, copier: other_copier } = take other
   @copier.absorb(other_copier)
-  if pieces.count() > 2 { return @append_pieces(pieces) }
+  if pieces.count() > 2 {
+    if not @should_move_into(pieces, other_copier.policy) { return @append_pieces(pieces) }
+    own = replace(edit @pieces, pieces)
+    return @prepend_pieces(own)
+  }
 
   (first, last) = pieces.into_ends()
   if take first is some(piece) { @add_back(@copier.admitted(piece)) }
@@ -179,7 +183,15 @@ pub fn Chain.prepend_chain(edit self, take other: Chain) uses Random {
 
   Chain { pieces, copier: other_copier } = take other
   @copier.absorb(other_copier)
-  @prepend_pieces(pieces)
+  if not @should_move_into(pieces, other_copier.policy) { return @prepend_pieces(pieces) }
+  own = replace(edit @pieces, pieces)
+  @append_pieces(own)
+}
+
+// Whether a join should keep the other chain's list, and move this one's pieces to it. Under one
+// policy, only the two pieces that meet can change, so the result is the same either way round.
+inline fn Chain.should_move_into(self, other: PieceList, other_policy: Policy) -> Bool {
+  other.count() > @pieces.count() and other_policy == @copier.policy
 }
 
 fn Chain.prepend_pieces(edit self, take added: PieceList) {

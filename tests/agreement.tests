@@ -142,6 +142,10 @@ test "a join with the same policy moves only the shorter chain" (seed: u8) with 
   var rng = random.new(seed)
   policy = any_policy(edit rng)
   var first = twins_with(rng.below(6), policy, edit rng), second = twins_with(140, policy, edit rng)
+
+  // Leave room in the longer chain's list and table, whose growth is paid for by earlier additions.
+  for _ in 0..10 { second.chain.append(Chunk(rng.bytes(2000))) }
+  second.chain.drop_back(10 * 2000)
   if rng.below(2) == 0 { swap(edit first, edit second) }
 
   end = End.all[rng.below(2)]
@@ -150,7 +154,7 @@ test "a join with the same policy moves only the shorter chain" (seed: u8) with 
     if end is :front { first.chain.prepend_chain(other) } else { first.chain.append_chain(other) }
   })
 
-  // The longer chain's list and table still have room at this length, so only a merge allocates.
+  // The pieces that meet may be merged into a new buffer.
   expect allocated <= 2 * policy.copy_threshold
 }
 
