@@ -115,8 +115,7 @@ fn Inbox.run_format(edit self, shown: Size) -> Message? fails ReadError {
   shortfalls = fields.into_shortfalls()
   if hides_bytes and not shortfalls.is_empty() { return none }
 
-  // No read can go past the end, but a proof can't see that the user's format only makes reads.
-  if size > @chain.size() { panic("a format replaced the reader that it was given") }
+  if size > @chain.size() { reader.was_replaced() }
   if size > @limit {
     @last_try = :failed(over_limit, shortfalls)
     fail over_limit

@@ -9,6 +9,8 @@ must be proved
 must only panic explicitly
 must terminate
 
+part lists
+
 import leb128
 import ./chunkchain { ByteOrder, Chain, CountKind, Width, number_in, twos_complement }
 import ./matcher { Matcher }
@@ -102,6 +104,9 @@ fn Reader.incomplete(edit self, size: i128, take watch: Watch = :nothing) -> Rea
 }
 
 internal fn Reader.into_shortfalls(take self) -> List<Shortfall> { take @shortfalls }
+
+// No read can go past the end, but a proof can't see that the user's code only makes reads.
+internal fn was_replaced() -> never { panic("a format replaced the reader that it was given") }
 
 // Reads an integer of 1 to 8 bytes. Any other width is malformed.
 pub fn Reader.unsigned(edit self, width: i128, order: ByteOrder) -> u64 fails ReadError {

@@ -17,9 +17,7 @@ fn part(edit reader: Reader) -> Chain { reader.counted(:fixed(2, :big), part_siz
 
 fn line_and_parts(edit reader: Reader, line_size: Size) -> List<Chain> {
   if line_size > 0 { _ = reader.delimited("\n", line_size) }
-  var parts = List<Chain>()
-  while parts.last()?.is_empty() != true { parts.push(part(edit reader)) }
-  parts
+  reader.list_until(part, Chain.is_empty)
 }
 
 fn part_bytes(index: Size) -> List<u8> { List.filled(part_size, u8(index % 251)) }
@@ -65,11 +63,7 @@ fn check_growth(what: Str, sizes: [Size], run: fn(Size) -> Duration fails ReadEr
 
 fn line(edit reader: Reader) -> Chain { reader.delimited("\n", 100) }
 
-fn head(edit reader: Reader) -> List<Chain> {
-  var lines = List<Chain>()
-  while lines.last()?.is_empty() != true { lines.push(line(edit reader)) }
-  lines
-}
+fn head(edit reader: Reader) -> List<Chain> { reader.list_until(line, Chain.is_empty) }
 
 // The peer sends "a\n" for ever, and the try after the packet that reaches the limit refuses it.
 fn time_endless_lines(limit: Size, packet_size: Size) -> Duration {

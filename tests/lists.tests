@@ -1,0 +1,104 @@
+import chunkchain { Chain, Inbox, ReadError, Reader }
+import ./helpers { arrived, flat, hex }
+
+fn word(edit reader: Reader) -> Text { flat(reader.delimited(",", 3)).utf8_lossy() }
+
+fn is_empty(text: Text) -> Bool { text.is_empty() }
+
+fn counted_words(edit reader: Reader) -> List<Text> {
+  words = reader.list(reader.unsigned(1, :big), word)
+  reader.literal("!")
+  words
+}
+
+fn ended_words(edit reader: Reader) -> List<Text> { reader.list_until(word, is_empty) }
+
+// A test that uses this runs once for each way of cutting the bytes. It tries after each packet.
+fn cut_anyhow<Message: Owned>(edit inbox: Inbox<Message>, bytes: [u8]) {
+  seams = each(0..1 << (bytes.size - 1))
+  var start = 0
+  for end in 1..bytes.size {
+    if ((seams >> (end - 1)) & 1) == 0 { continue }
+    inbox.append_copy(bytes[start..end])
+    start = end
+    expect inbox.next() is none
+  }
+
+  inbox.append_copy(bytes[start..])
+}
+
+test "a list has as many items as its count, however it's cut" {
+  (count, text, words) = each<(u8, Str, List<Text>)>((2, "ab,c,!", ["ab", "c"]), (0, "!", []))
+  var inbox = Inbox(counted_words)
+  cut_anyhow(edit inbox, concat([[count], text]))
+  expect (try inbox.next()) == words and inbox.chain.is_empty()
+}
+
+test "a failure in or after a list is at its field, and consumes nothing, however it's cut" {
+  (text, expected) = each(
+    ("ab,c", ReadError { kind: :incomplete, at: 4 }),
+    ("ab,cdef", ReadError { kind: :too_long, at: 4 }),
+    ("ab,c,?", ReadError { kind: :malformed, at: 6 }),
+  )
+  bytes = concat([hex("02"), text])
+  var inbox = Inbox(counted_words)
+  cut_anyhow(edit inbox, bytes)
+  expect inbox.read() fails ReadError(error) and error == expected
+  inbox.accept()
+  expect flat(inbox.chain) == bytes
+}
+
+test "a list goes up to and includes its last item, however it's cut" {
+  var inbox = Inbox(ended_words)
+  cut_anyhow(edit inbox, "a,b,c,,")
+  inbox.append_copy("d,")
+  expect inbox.read() == ["a", "b", "c", ""] and inbox.chain.size() == 9
+  inbox.accept()
+  expect inbox.read() fails ReadError { kind: :incomplete, at: 2 }
+}
+
+test "a list counts toward its message's limit, however it's cut" {
+  var exact = Inbox(ended_words, arrived("a,b,c,,"), limit: 7), short = Inbox(ended_words, limit: 6)
+  expect exact.read().size == 4
+  cut_anyhow(edit short, "a,b,c,")
+  expect short.read() fails ReadError { kind: :too_long, at: 0 }
+  short.append_copy(",")
+  expect short.read() fails ReadError { kind: :too_long, at: 0 }
+}
+
+test "a list's count may be any integer, and a list that fails keeps the place" {
+  chain = arrived("-a,b,c")
+  var reader = Reader(chain)
+  reader.skip(1)
+  expect reader.list(each<i128>(0, -1, Int.min_value()), word) == []
+  expect reader.list(u64.max_value(), word) fails ReadError { kind: :incomplete, at: 5 }
+  expect reader.place() == 1 and reader.list(2, word) == ["a", "b"]
+}
+
+fn word_place(edit reader: Reader) -> Size {
+  place = reader.place()
+  _ = word(edit reader)
+  place
+}
+
+test "an item's places count from the start of the message" {
+  chain = arrived("-a,bc,,")
+  var reader = Reader(chain)
+  reader.skip(1)
+  expect reader.list(3, word_place) == [1, 3, 6]
+}
+
+fn second_byte_inside(edit reader: Reader) -> u64 {
+  body = reader.counted(:varint, 9)
+  var inner = Reader(body)
+  inner.skip(1)
+  inner.unsigned(1, :big)
+}
+
+fn nested_bytes(edit reader: Reader) -> List<u64> { reader.list(9, second_byte_inside) }
+
+test "an item's field that's too short for what's inside it is malformed, however it's cut" {
+  var inbox = Inbox(nested_bytes)
+  cut_anyhow(edit inbox, hex("02 00 00 02 00 00 01 00"))
+  expect inbox.next() fails ReadError { kind: :malformed, at: 1 }
+}
