@@ -2,6 +2,10 @@
 
 part of reader
 
+// Neither the bytes that arrive nor a message's limit can bound the number of items that have no
+// bytes. Without this, a peer's count of them could use up all of memory.
+const max_empty_items = 1 << 16
+
 // Reads count items, or none if it's negative, as a loop over 0..count would.
 pub fn Reader.list<Item: Owned>(
   edit self,
@@ -35,6 +39,7 @@ fn Reader.items<Item: Owned>(
   while items.size < max_count {
     decreases max_count - items.size
 
+    item_start = @place
     item = @item(read_item) catch error {
       @place = start
       fail error
@@ -42,7 +47,15 @@ fn Reader.items<Item: Owned>(
 
     ends_list = is_last is some(recognizes) and recognizes(item)
     items.push(item)
-    if ends_list { break }
+    if ends_list or items.size == max_count { break }
+    if @place == item_start {
+      if @empty_items >= max_empty_items {
+        @place = start
+        fail ReadError { kind: :too_long, at: item_start }
+      }
+
+      @empty_items += 1
+    }
   }
 
   items
@@ -51,14 +64,14 @@ fn Reader.items<Item: Owned>(
 // An item gets a reader of its own, so this one keeps its chain and its end whatever the user does.
 fn Reader.item<Item: Owned>(edit self, read_item: fn(edit Reader) -> Item fails ReadError) -> Item
     fails ReadError {
-  var fields = Reader { chain: @chain, place: @place, end: @end }
+  var fields = Reader { chain: @chain, place: @place, end: @end, empty_items: @empty_items }
   item = read_item(edit fields) catch error {
     @shortfalls.append(fields.into_shortfalls())
     fail error
   }
 
   if not @place <= fields.place <= @end { was_replaced() }
-  @place = fields.place
+  (@place, @empty_items) = (fields.place, fields.empty_items)
   @shortfalls.append(fields.into_shortfalls())
   item
 }

@@ -48,6 +48,8 @@ pub unique type Reader {
   end: Size,
   // There's one for each read that has been incomplete.
   shortfalls: List<Shortfall> = [],
+  // The number of items that have had no bytes, and haven't been the last of their lists.
+  empty_items: Size = 0,
 }
   claim @place <= @end <= @chain.size()
   claim every method { identical(@chain, old @chain) and @end == old @end }

@@ -102,3 +102,56 @@ test "an item's field that's too short for what's inside it is malformed, howeve
   cut_anyhow(edit inbox, hex("02 00 00 02 00 00 01 00"))
   expect inbox.next() fails ReadError { kind: :malformed, at: 1 }
 }
+
+fn cell(edit reader: Reader) -> u64 { reader.unsigned(1, :big) }
+
+fn row(edit reader: Reader, columns: u64) -> List<u64> { reader.list(columns, cell) }
+
+// With no columns, a row has no bytes.
+fn grid(edit reader: Reader) -> List<List<u64>> {
+  (rows, columns) = (reader.varint(), reader.varint())
+  reader.list(rows, row(_, columns))
+}
+
+test "a list may be inside an item, however it's cut" {
+  var inbox = Inbox(grid)
+  cut_anyhow(edit inbox, hex("03 02 01 02 03 04 05 06"))
+  expect (try inbox.next()) == [[1, 2], [3, 4], [5, 6]]
+}
+
+fn rows_with_no_columns(count: u64) -> Chain {
+  var chain = Chain()
+  for number in [count, 0] { chain.append_varint(number) }
+  chain
+}
+
+test "items may have no bytes" {
+  count = each<u64>(3, 65_537)
+  var inbox = Inbox(grid, rows_with_no_columns(count), limit: 20)
+  expect u64(inbox.read().size) == count
+}
+
+test "a peer's count of items that have no bytes can't use up memory" {
+  var inbox = Inbox(grid, rows_with_no_columns(each<u64>(65_538, u64.max_value())))
+  expect inbox.read() fails ReadError { kind: :too_long, at } and at == inbox.chain.size()
+}
+
+fn grids(edit reader: Reader) -> Size { reader.list(3, grid).size }
+
+test "items that have no bytes are counted for the whole message" {
+  var inbox = Inbox(grids)
+  for _ in 0..3 {
+    expect inbox.next() is none
+    inbox.append_chain(rows_with_no_columns(30_000))
+  }
+
+  expect inbox.read() fails ReadError { kind: :too_long, at: 12 }
+}
+
+fn is_never_last(_row: List<u64>) -> Bool { false }
+
+test "a list whose items have no bytes and are never the last still ends" {
+  chain = Chain()
+  var reader = Reader(chain)
+  expect reader.list_until(row(_, 0), is_never_last) fails ReadError { kind: :too_long, at: 0 }
+}
