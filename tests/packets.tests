@@ -1,12 +1,12 @@
 // Cuts streams into packets. Every try has to give what the plain version reads from the bytes that
 // have arrived, and the whole stream has to give the same messages however it's cut.
 
-import chunkchain { ByteOrder, Chain, Chunk, CountKind, Inbox, Policy, Reader }
+import chunkchain { ByteOrder, Chain, Chunk, CountKind, Inbox, Policy, ReadError, Reader }
 import random
 import ./helpers { counts, flat }
-import ./plain_fields { Field, Outcome, Rule, Value, is_incomplete, read_message }
+import ./plain_fields { Field, Item, Outcome, Rule, Value, is_incomplete, is_last, read_message }
 
-fn read_value(edit reader: Reader, field: Field) -> Value {
+fn read_value(edit reader: Reader, field: Field) -> Value fails ReadError {
   match field {
     :unsigned(width, order) => return :number(reader.unsigned(width, order))
     :signed(width, order) => return :number(reader.signed(width, order))
@@ -15,6 +15,8 @@ fn read_value(edit reader: Reader, field: Field) -> Value {
     :bytes(count) => return :bytes(flat(reader.bytes(count)))
     :counted(kind, limit) => return :bytes(flat(reader.counted(kind, limit)))
     :delimited(delimiter, limit) => return :bytes(flat(reader.delimited(delimiter, limit)))
+    :list(some(count), rules) => return :items(reader.list(count, read_item(_, rules)))
+    :list(none, rules) => return :items(reader.list_until(read_item(_, rules), is_last))
     :skip(count) => reader.skip(count)
     :literal(expected) => reader.literal(expected)
   }
@@ -22,7 +24,8 @@ fn read_value(edit reader: Reader, field: Field) -> Value {
   :nothing
 }
 
-fn read_values(edit reader: Reader, rules: [Rule]) -> Outcome {
+fn read_item(edit reader: Reader, rules: [Rule]) -> Item fails ReadError {
+  start = reader.place()
   var values = List<Value>()
   for rule in rules {
     values.push(read_value(edit reader, rule.field) catch error {
@@ -31,7 +34,16 @@ fn read_values(edit reader: Reader, rules: [Rule]) -> Outcome {
     })
   }
 
-  :message(values, reader.place())
+  Item { values, start, end: reader.place() }
+}
+
+fn read_values(edit reader: Reader, rules: [Rule]) -> Outcome {
+  whole = read_item(edit reader, rules)
+  :message(whole.values, whole.end)
+}
+
+fn has_optional(rules: [Rule]) -> Bool {
+  rules.any(rule => rule.is_optional or (rule.field is :list(_, inner) and has_optional(inner)))
 }
 
 // Returns the stream's messages, and then the failure that it ends with. An empty message ends it
@@ -97,7 +109,7 @@ fn check_stream(stream: [u8], rules: [Rule], limit: Int?, edit rng: random.Rng) 
     outcomes = receive(stream, rules, limit, max_packet, edit rng)
 
     // A format that goes on past an incomplete field has chosen to depend on what's arrived.
-    if not rules.any(rule => rule.is_optional) { expect outcomes == whole }
+    if not has_optional(rules) { expect outcomes == whole }
   }
 }
 
@@ -178,5 +190,31 @@ test "messages that are often near their limit" (seed: u16) with chunkchain {
   for _ in 0..10 {
     (rules, limit) = (likely_rules(edit rng), rng.below(20))
     check_stream(likely_bytes(edit rng, 40), rules, limit, edit rng)
+  }
+}
+
+// Most fields are short and are seldom refused, so that a list gets past its first few items.
+fn rules_with_lists(edit rng: random.Rng, depth: Size) -> List<Rule> {
+  List.filled_by(1 + rng.below(3), _ => {
+    field: Field = match rng.below(if depth == 0 { 6 } else { 6 + 2 * depth * depth }) {
+      0 => likely_field(edit rng)
+      1 | 2 => :unsigned(1 + rng.below(2), :big)
+      3 => :counted(:varint, 2 + rng.below(2) * 200)
+      4 | 5 => :delimited([u8(rng.below(2))], 8)
+      else => {
+        count: Int? = if rng.below(2) == 0 { rng.between(-1, 6) } else { none }
+        :list(count, rules_with_lists(edit rng, depth - 1))
+      }
+    }
+
+    Rule { field, is_optional: rng.below(12) == 0 }
+  })
+}
+
+test "messages with lists, and lists inside their items" (seed: u16) with chunkchain {
+  var rng = random.new(seed)
+  for limit in [none, some(rng.below(40))] {
+    rules = rules_with_lists(edit rng, depth: 2)
+    check_stream(likely_bytes(edit rng, 70), rules, limit, edit rng)
   }
 }

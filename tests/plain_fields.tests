@@ -14,11 +14,20 @@ pub type Field =
   | literal(List<u8>)
   | counted(CountKind, Int)
   | delimited(List<u8>, Int)
+  // Each item is read by the same rules. With no count, `is_last` says where the list ends.
+  | list(ItemCount?, List<Rule>)
+
+// Items may have no bytes, so nothing else would keep nested lists short.
+pub type ItemCount = Int where -1 <= it <= 6
 
 // A message goes on past an optional field that fails, even if it's only incomplete.
 pub data Rule { field: Field, is_optional: Bool }
 
-pub type Value = number(i128) | bytes(List<u8>) | nothing | failed(ReadError)
+pub type Value = number(i128) | bytes(List<u8>) | items(List<Item>) | nothing | failed(ReadError)
+
+pub data Item { values: List<Value>, start: Size, end: Size }
+
+pub fn is_last(item: Item) -> Bool { item.start == item.end or item.end % 5 == 0 }
 
 pub type Outcome = message(List<Value>, Size) | failed(ReadError)
 
@@ -39,11 +48,15 @@ pub fn is_incomplete(outcome: Outcome) -> Bool {
 }
 
 fn read_fields(bytes: [u8], rules: [Rule]) -> Outcome {
-  var values = List<Value>(), place = 0
+  whole = read_item(bytes, 0, rules) catch error { return :failed(error) }
+  :message(whole.values, whole.end)
+}
+
+fn read_item(bytes: [u8], start: Size, rules: [Rule]) -> Item fails ReadError {
+  var values = List<Value>(), place = start
   for rule in rules {
-    (value, size) = read_field(bytes[place..], rule.field) catch kind {
-      error = ReadError { kind, at: place }
-      if not rule.is_optional { return :failed(error) }
+    (value, size) = read_list_or_field(bytes, place, rule.field) catch error {
+      if not rule.is_optional { fail error }
       (Value.failed(error), 0)
     }
 
@@ -51,7 +64,23 @@ fn read_fields(bytes: [u8], rules: [Rule]) -> Outcome {
     place += size
   }
 
-  :message(values, place)
+  Item { values, start, end: place }
+}
+
+fn read_list_or_field(bytes: [u8], start: Size, field: Field) -> (Value, Int) fails ReadError {
+  :list(count, rules) = field else {
+    return read_field(bytes[start..], field) catch kind { fail ReadError { kind, at: start } }
+  }
+
+  var items = List<Item>(), place = start
+  for _ in 0..(count else Int.max_value()) {
+    item = read_item(bytes, place, rules)
+    items.push(item)
+    place = item.end
+    if count is none and is_last(item) { break }
+  }
+
+  (:items(items), place - start)
 }
 
 // Returns the field's value and the number of bytes that it takes.
@@ -78,6 +107,7 @@ fn read_field(rest: [u8], field: Field) -> (Value, Int) fails ReadErrorKind {
     }
     :counted(kind, limit) => counted(rest, kind, limit)
     :delimited(delimiter, limit) => delimited(rest, delimiter, limit)
+    :list(_, _) => panic("a list isn't one field")
   }
 }
 
