@@ -3,7 +3,8 @@
 // Running a format after every packet would slice and search its earlier fields each time. But a
 // format is a stored function, whose answer depends only on its reads, and between tries the chain
 // only grows. So a try that failed would fail the same way until one of its incomplete reads gets
-// what it was waiting for, and the format isn't run again until then.
+// what it was waiting for, and the format isn't run again until then. If it passed on an incomplete
+// list's error, it's taken to do so for each later item, and isn't run until the list is settled.
 //
 // A format is shown only the bytes within the limit. If they'd come one at a time, those would have
 // had to settle the message, so later ones mustn't change its answer. But a format that catches an
@@ -16,8 +17,8 @@ must only panic explicitly
 must terminate
 
 import ./chunkchain { Chain, Chunk }
-import ./reader { ReadError, Reader }
-import ./shortfall { Shortfall }
+import ./reader { Bookmark, ReadError, Reader }
+import ./shortfall { Shortfall, all_remain }
 
 // It's about the whole message, so it's reported at the start.
 const over_limit = ReadError { kind: :too_long, at: 0 }
@@ -27,6 +28,8 @@ type LastTry =
   | settled
   | read(Size)
   | failed(ReadError, List<Shortfall>)
+  // The message is incomplete at an item of a list, and is still short of the limit.
+  | in_list(Bookmark)
 
 // A chain, and the format of the messages in it. A format is a function that reads one message.
 pub unique type Inbox<Message: Owned> {
@@ -87,6 +90,10 @@ pub fn Inbox.read(edit self) -> Message fails ReadError {
     fail @under_limit(error)
   }
 
+  if @chain.size() < @limit and edit @last_try is :in_list(list) and list.remains(@chain) {
+    fail list.error
+  }
+
   if @run_format(min(@limit, @chain.size())) is some(message) { return message }
   @run_format(@chain.size()) else never
 }
@@ -99,6 +106,11 @@ fn Inbox.run_format(edit self, shown: Size) -> Message? fails ReadError {
   hides_bytes = shown < @chain.size()
   var fields = Reader.up_to(@chain, shown)
   message = @format(edit fields) catch reported {
+    if @chain.size() < @limit and fields.take_bookmark(reported) is some(list) {
+      @last_try = :in_list(list)
+      fail reported
+    }
+
     shortfalls = fields.into_shortfalls()
     error = final_error(reported, shortfalls)
     if hides_bytes and not shortfalls.is_empty() {
@@ -128,14 +140,6 @@ fn Inbox.run_format(edit self, shown: Size) -> Message? fails ReadError {
 // A message isn't waited for once as many bytes as the limit have arrived.
 fn Inbox.under_limit(self, error: ReadError) -> ReadError {
   if error.kind is :incomplete and @chain.size() >= @limit { over_limit } else { error }
-}
-
-fn all_remain(edit shortfalls: List<Shortfall>, chain: Chain) -> Bool {
-  for edit awaited in shortfalls {
-    if not awaited.remains(chain) { return false }
-  }
-
-  true
 }
 
 // A format may read inside one of its fields, with a reader of its own. If that runs out of bytes,

@@ -1,4 +1,5 @@
-// Reads lists. An item is read by a stored function, just as a message is.
+// Reads lists. An item is read by a stored function, just as a message is, so an inbox can keep
+// that function and carry on with an incomplete list, without running the whole format again.
 
 part of reader
 
@@ -12,9 +13,7 @@ pub fn Reader.list<Item: Owned>(
   count: i128,
   take read_item: fn(edit Reader) -> Item fails ReadError,
 ) -> List<Item> fails ReadError {
-  claim if succeeds { result.size == max(count, 0) }
-
-  @items(count, read_item, none)
+  @items(count, read_item, none, pass_items<Item>(_, _, read_item, none))
 }
 
 // Reads items up to and including the first one that's recognized as the last.
@@ -23,14 +22,29 @@ pub fn Reader.list_until<Item: Owned>(
   take read_item: fn(edit Reader) -> Item fails ReadError,
   take is_last: fn(Item) -> Bool,
 ) -> List<Item> fails ReadError {
-  @items(i128.max_value(), read_item, is_last)
+  @items(i128.max_value(), read_item, is_last, pass_items<Item>(_, _, read_item, is_last))
 }
 
+// Passes over up to some number of a list's items. Its type doesn't say what they are.
+type PassItems = fn(edit Reader, i128) fails ReadError
+
+fn pass_items<Item: Owned>(
+  edit reader: Reader,
+  max_count: i128,
+  take read_item: fn(edit Reader) -> Item fails ReadError,
+  is_last: (fn(Item) -> Bool)?,
+) fails ReadError {
+  _ = reader.items(max_count, read_item, is_last, pass_items<Item>(_, _, read_item, is_last))
+}
+
+// Its callers make `pass`, since a proof can't read a stored function that only unused code makes,
+// and so this couldn't be proved in a program that reads no list.
 fn Reader.items<Item: Owned>(
   edit self,
   max_count: i128,
   take read_item: fn(edit Reader) -> Item fails ReadError,
-  take is_last: (fn(Item) -> Bool)?,
+  is_last: (fn(Item) -> Bool)?,
+  take pass: PassItems,
 ) -> List<Item> fails ReadError {
   claim if succeeds and is_last is none { result.size == max(max_count, 0) }
 
@@ -39,8 +53,13 @@ fn Reader.items<Item: Owned>(
   while items.size < max_count {
     decreases max_count - items.size
 
-    item_start = @place
+    (item_start, is_settled_so_far) = (@place, @shortfalls.is_empty())
     item = @item(read_item) catch error {
+      // If an earlier read was incomplete, more bytes may change everything that came after it.
+      if is_settled_so_far and error.kind is :incomplete and not @shortfalls.is_empty() {
+        @set_bookmark(error, max_count - items.size, pass)
+      }
+
       @place = start
       fail error
     }
@@ -62,6 +81,7 @@ fn Reader.items<Item: Owned>(
 }
 
 // An item gets a reader of its own, so this one keeps its chain and its end whatever the user does.
+// That reader's bookmark is dropped, since only the outermost list is carried on with.
 fn Reader.item<Item: Owned>(edit self, read_item: fn(edit Reader) -> Item fails ReadError) -> Item
     fails ReadError {
   var fields = Reader { chain: @chain, place: @place, end: @end, empty_items: @empty_items }
@@ -74,4 +94,49 @@ fn Reader.item<Item: Owned>(edit self, read_item: fn(edit Reader) -> Item fails 
   (@place, @empty_items) = (fields.place, fields.empty_items)
   @shortfalls.append(fields.into_shortfalls())
   item
+}
+
+// The item at which a list was incomplete. It holds none of the earlier items, whose type an inbox
+// doesn't know, so the format reads those again once the list is whole.
+internal type Bookmark {
+  place: Size,
+  empty_items: Size,
+  // The most items that the list may still have, including this one.
+  max_count: i128,
+  pass: PassItems,
+  pub readonly error: ReadError,
+  shortfalls: List<Shortfall>,
+}
+
+fn Reader.set_bookmark(edit self, error: ReadError, max_count: i128, take pass: PassItems) {
+  @bookmark = Box.of(Bookmark {
+    place: @place,
+    empty_items: @empty_items,
+    max_count,
+    pass,
+    error,
+    shortfalls: @shortfalls,
+  })
+}
+
+// Returns a list's bookmark, if the format that has failed with this error just passed it on.
+//
+// A format that rewrites errors often reports the start of the message or of the list. While the
+// list is at its first item, that can't be told from passing the error on.
+internal fn Reader.take_bookmark(edit self, reported: ReadError) -> Bookmark? {
+  bookmark = (try @bookmark.take()).value
+  is_passed_on = bookmark.error == reported and bookmark.shortfalls.size == @shortfalls.size
+  if is_passed_on and bookmark.place > @place { bookmark } else { none }
+}
+
+// Moves on past the items that have arrived, and returns whether the list is still incomplete. Once
+// it has returned false, it isn't to be called again.
+internal fn Bookmark.remains(edit self, chain: Chain) -> Bool {
+  if shortfall.all_remain(edit @shortfalls, chain) { return true }
+  if @place > chain.size() { return false }
+
+  var rest = Reader { chain, place: @place, end: chain.size(), empty_items: @empty_items }
+  @pass(edit rest, @max_count) catch _ {}
+  self = (rest.bookmark.take() else return false).value
+  true
 }

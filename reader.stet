@@ -50,10 +50,15 @@ pub unique type Reader {
   shortfalls: List<Shortfall> = [],
   // The number of items that have had no bytes, and haven't been the last of their lists.
   empty_items: Size = 0,
+  // Where a list was incomplete, if no earlier read was.
+  bookmark: Box<Bookmark>? = none,
 }
   claim @place <= @end <= @chain.size()
-  claim every method { identical(@chain, old @chain) and @end == old @end }
-  claim every method {
+  // `list` and `list_until` only call `items`, of which these are proved.
+  claim every method except [list, list_until] {
+    identical(@chain, old @chain) and @end == old @end
+  }
+  claim every method except [list, list_until] {
     if fails { @place == old @place }
   }
 
@@ -111,7 +116,7 @@ internal fn Reader.into_shortfalls(take self) -> List<Shortfall> { take @shortfa
 internal fn was_replaced() -> never { panic("a format replaced the reader that it was given") }
 
 // Reads an integer of 1 to 8 bytes. Any other width is malformed.
-pub fn Reader.unsigned(edit self, width: i128, order: ByteOrder) -> u64 fails ReadError {
+pub inline fn Reader.unsigned(edit self, width: i128, order: ByteOrder) -> u64 fails ReadError {
   spec outcome = verdict.for_integer(old @rest(), width)
   claim if fails ReadError(error) { @reports(error, outcome) }
   claim if succeeds { outcome == :whole(@place - old @place) }
@@ -133,7 +138,7 @@ inline fn Reader.peek_unsigned(edit self, width: Width, order: ByteOrder) -> u64
 }
 
 // Reads an integer in two's complement.
-pub fn Reader.signed(edit self, width: i128, order: ByteOrder) -> Int fails ReadError {
+pub inline fn Reader.signed(edit self, width: i128, order: ByteOrder) -> Int fails ReadError {
   spec outcome = verdict.for_integer(old @rest(), width)
   claim if fails ReadError(error) { @reports(error, outcome) }
   claim if succeeds { outcome == :whole(@place - old @place) }
@@ -204,7 +209,7 @@ inline fn Reader.peek_varint(edit self) -> (u64, Size) fails ReadError {
 }
 
 // Returns the next count bytes, as a slice of the chain.
-pub fn Reader.bytes(edit self, count: i128) -> Chain fails ReadError {
+pub inline fn Reader.bytes(edit self, count: i128) -> Chain fails ReadError {
   spec outcome = verdict.for_bytes(old @rest(), count)
   claim if fails ReadError(error) { @reports(error, outcome) }
   claim if succeeds { outcome == :whole(@place - old @place) }

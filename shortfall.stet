@@ -48,3 +48,11 @@ pub fn Shortfall.remains(edit self, chain: Chain) -> Bool {
     :delimiter(needle, search) => chain.feed(edit search, needle, start, chain.size()) is none
   }
 }
+
+pub fn all_remain(edit shortfalls: List<Shortfall>, chain: Chain) -> Bool {
+  for edit awaited in shortfalls {
+    if not awaited.remains(chain) { return false }
+  }
+
+  true
+}

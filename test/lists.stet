@@ -32,11 +32,12 @@ fn time_parts(count: Size, line_size: Size) -> Duration {
 
   stream.put_be16(0)
 
+  packets = stream.chunks(1460).map(bytes => Chunk(bytes))
   var inbox = Inbox(line_and_parts(_, line_size), limit: 100 * mebibyte)
   start = Clock.monotonic()
-  for packet in stream.chunks(1460) {
+  for packet in packets {
     check(inbox.next() is none, "a try before the last packet")
-    inbox.append(Chunk(packet))
+    inbox.append(packet)
   }
 
   parts = inbox.next() else panic("the message is still incomplete")

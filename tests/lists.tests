@@ -1,5 +1,5 @@
 import chunkchain { Chain, Inbox, ReadError, Reader }
-import ./helpers { arrived, flat, hex }
+import ./helpers { arrived, cut_up, flat, hex }
 
 fn word(edit reader: Reader) -> Text { flat(reader.delimited(",", 3)).utf8_lossy() }
 
@@ -136,7 +136,7 @@ test "a peer's count of items that have no bytes can't use up memory" {
   expect inbox.read() fails ReadError { kind: :too_long, at } and at == inbox.chain.size()
 }
 
-fn grids(edit reader: Reader) -> Size { reader.list(3, grid).size }
+fn grids(edit reader: Reader) -> Size { reader.list(9, grid).size }
 
 test "items that have no bytes are counted for the whole message" {
   var inbox = Inbox(grids)
@@ -154,4 +154,44 @@ test "a list whose items have no bytes and are never the last still ends" {
   chain = Chain()
   var reader = Reader(chain)
   expect reader.list_until(row(_, 0), is_never_last) fails ReadError { kind: :too_long, at: 0 }
+}
+
+type Handling = report_start | report_later | refuse | go_on | wait_for_more
+
+fn handled_words(edit reader: Reader, handling: Handling) -> List<Text> {
+  reader.list_until(word, is_empty) catch error {
+    match handling {
+      :report_start => fail ReadError { ..error, at: 0 }
+      :report_later => fail ReadError { ..error, at: error.at + 2 }
+      :refuse => fail ReadError { ..error, kind: :malformed }
+      :go_on => []
+      :wait_for_more => {
+        reader.skip(7) catch _ { fail error }
+        ["seven"]
+      }
+    }
+  }
+}
+
+fn outcome(edit inbox: Inbox<List<Text>>) -> Text {
+  "{inbox.read() catch error { return "{error}" }}"
+}
+
+test "a format that catches a list's error gives what a new inbox would, at every try" {
+  format = handled_words(_, each(Handling.all))
+  stream = "a,b,cd,e,f,,"
+  var inbox = Inbox(format)
+  for size in 1..=stream.size {
+    inbox.append_copy(stream[size - 1..size])
+    var fresh = Inbox(format, cut_up(stream[..size], seams: 0))
+    expect outcome(edit inbox) == outcome(edit fresh)
+  }
+}
+
+test "a chain that's changed in the middle of a list is read afresh" {
+  var inbox = Inbox(ended_words, arrived("a,b,c"))
+  expect inbox.read() fails ReadError { kind: :incomplete, at: 4 }
+  _ = inbox.take_chain()
+  inbox.append_copy("xy,,zz")
+  expect inbox.read() == ["xy", ""]
 }
