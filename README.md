@@ -107,6 +107,7 @@ fn main() {
 | `literal(bytes)` | Bytes that must come next. They're malformed as soon as one that has arrived differs. |
 | `counted(kind, limit)` | A count, whose kind is `:fixed(width, order)` or `:varint`, and then that many bytes. A count above the limit is too long, without waiting for the body. |
 | `delimited(delimiter, limit)` | The bytes before the first match of the delimiter, which is passed over. It's too long once the limit plus the delimiter's size have arrived with no match within them. An empty delimiter matches at once. |
+| `list(count, item)`, `list_until(item, is_last)` | A list, as shown below. |
 | `place()` | Nothing. It returns the number of bytes that have been read. |
 
 A field of bytes is a chain, made as a `slice` is, and stays good whatever happens to its source. A read that fails leaves the place unchanged. Its `ReadError` has a `kind`, which is `:incomplete`, `:too_long` or `:malformed`, and `at`, which is where the field starts in the message. A negative n or limit is malformed.
@@ -128,6 +129,29 @@ A width or an n can be any integer that a read returned, so pass it on as it is,
 - A format is a stored function, so it's named, and uses no ports. That means it can't make a `Chunk` or join chains, so return the fields and join them afterwards. Give it settings as in `Inbox(read_line(_, limit))`.
 - It can choose what to read by what it has read, and refuse a message itself by failing with a `ReadError`. Have it pass `:incomplete` on, or its answer will depend on how the packets were cut.
 - To read a chain that's already whole, such as a field, use `Reader(chain)`. That borrows the chain, so call `chain.advance(reader.place())` if you want to consume what was read. Its positions count from the front of its own chain. If it runs out of bytes inside a format, the inbox reports the message as malformed, since no packet could mend that.
+
+Read a list with `list` or `list_until`, since a loop of your own is slow when a long one arrives in small packets. An item is read by a function, just as a message is.
+
+```stet
+type Upload { headers: List<Chain>, parts: List<Chain> }
+
+fn read_line(edit reader: Reader) -> Chain { reader.delimited("\r\n", 1000) }
+
+fn read_part(edit reader: Reader, limit: Int) -> Chain { reader.counted(:fixed(2, :big), limit) }
+
+// Lines up to and including an empty one, then a count, and then that many parts.
+fn read_upload(edit reader: Reader) -> Upload {
+  headers = reader.list_until(read_line, Chain.is_empty)
+  parts = reader.list(reader.varint(), read_part(_, 4096))
+  Upload { headers, parts }
+}
+```
+
+- `list_until` returns the last item too. The count for `list` can be any integer that a read returned, and a negative one gives an empty list, as a loop would.
+- A list is part of its message. A failure is reported at the field that failed, counting from the message's start, and the place goes back to the list's start.
+- `item` and `is_last` are stored functions, and may be run several times for one item.
+- A message may have up to 65,536 items of no bytes, not counting the last of each list. The next is too long, since a peer's count of them could otherwise use up your memory.
+- Once your format has passed on a list's `:incomplete` unchanged, it may not be run again until that list is whole or refused. So don't use that error's `at` to stop a long list. Use the inbox's limit, or have the item look at `place()`.
 
 Give an inbox a limit whenever its format reads a list, or a peer can send fields for ever.
 - A message's size is all that accepting it would remove, with its counts, delimiters, and required and skipped bytes. Any number of messages may be waiting in the chain.
@@ -171,9 +195,17 @@ Adding a chunk takes constant time (amortized), and so do the three counts. A re
 
 A chain of one or two pieces allocates no list of them. One that grows past ten starts a table of its chunks, which is what makes `retained()` quick. That adds 20 to 90 ns for each piece of a chunk that passes through it, even if you never ask for the count.
 
-An inbox remembers what an incomplete field is waiting for, and doesn't run your format again until that arrives. So a message of a few fields takes time that's linear in its size, however small the packets. Two delimited fields of 16 MiB, with a try after each packet of 1,460 bytes, take 36 ms, and two of 32 MiB take 68 ms. Each run of the format starts from the first field, so a message of n fields may be read about n times. Take a long list as many small messages, or as one counted field that you then read with a `Reader`.
+An inbox remembers what an incomplete field is waiting for, and doesn't run your format again until that arrives. So a message of a few fields takes time that's linear in its size, however small the packets. Two delimited fields of 16 MiB, with a try after each packet of 1,460 bytes, take 36 ms, and two of 32 MiB take 68 ms.
 
-A limit bounds that work, since a format that passes `:incomplete` on is never shown a byte beyond it. But the worst case still grows with the limit's square, so keep it low for a list. Lines of 27 bytes, in packets of 1,460, are refused after 3 ms with a limit of 64 KiB, and after 0.7 seconds with one of 1 MiB. Lines of 2 bytes that come a byte at a time take 27 seconds in all to reach 64 KiB, so if a peer could send those, have your format limit the number of lines too.
+It also remembers which item of a `list` or a `list_until` is incomplete, and carries on from there. So a few lists keep a message linear, however many items they have, if each item is a few fields. In packets of 1,460 bytes, 16,384 parts of 4 KiB take 15 ms, and endless lines of 2 bytes are refused at a limit of 1 MiB after 70 ms.
+
+These stay slow, since each run of a format or an item starts from its first field, and so n fields may be read about n times:
+- A loop of your own, over fields or over lists.
+- A list inside an item. The outer list carries on from that item's start.
+- A list whose `:incomplete` your format changes or catches, or that comes after an incomplete read that was caught.
+- Waiting with a new `Reader` or a new inbox after each packet.
+
+A limit bounds that work, since a format that passes `:incomplete` on is never shown a byte beyond it. But the worst case still grows with the limit's square, so keep it low for those. In a loop of your own, lines of 2 bytes take about 20 seconds in all to reach 1 MiB in packets of 1,460, or 64 KiB a byte at a time.
 
 bench/relay.stet is the traffic of a relay with 200 connections, which splits off each message, reads three integers from it, puts two headers on it and writes it out. Its 20 million messages take about 2.7 seconds, including making the chunks. It peaks at 287 MB, when the slow connections have 141 MB waiting and the chains retain 223 MB.
 
@@ -197,7 +229,8 @@ These times are from one run of bench/main.stet, which `stet build bench/main.st
 - `slices` lists the first bytes in order, with no empty slice. It keeps to both limits, whatever integers they are, with a negative one taken as 0. It stops only at one of them or at the end. `piece_count()` slices are enough for the whole chain.
 
 **Fields**
-- Each of a `Reader`'s reads gives the value, the size or the failure that it would on a flat array, wherever the seams are, and whatever width or number of bytes it's given. A failure says where its field starts, and keeps the place. No read changes the chain.
+- Each of a `Reader`'s reads of one field gives the value, the size or the failure that it would on a flat array, wherever the seams are, and whatever width or number of bytes it's given. A failure says where its field starts, and keeps the place. No read changes the chain.
+- The loop behind `list` and `list_until` keeps the place if it fails, and given a count, returns that many items. That they're the right items, or the right failure, is only tested.
 - A field that's whole, too long or malformed stays that way, with the same size, whatever arrives after it.
 - A counted or delimited field is never above its limit. A delimited one is only incomplete while fewer bytes than the limit and the delimiter have arrived.
 - A write adds its bytes at the right end and keeps the others. It refuses just the values that don't fit, and then changes nothing. An integer, a varint or a size that's put before any chain reads back as the same value. An integer or a varint has the same bytes at the back as at the front.
@@ -228,13 +261,14 @@ That an inbox gives the right message or refusal, and removes just that message'
 
 **Panics and loops**
 - Every loop ends, and no index, conversion or sum in the package can fail, whatever bytes a peer sends.
-- The package calls `panic` in just two places. One is for a size above 2^56 or a `copied()` above 2^63. The other is for a format that has swapped its reader for another and read past the inbox's end.
+- The package calls `panic` in just two places. One is for a size above 2^56 or a `copied()` above 2^63. The other is for a format or an item that has swapped its reader for another, and left it at a place that no read could.
 
 That doesn't cover running out of memory, or of room in a list or a map. Nor does it cover your format's own code, or an argument outside its type, such as a width of 9 in `:fixed` or in a chain's own reads and writes. So don't convert a peer's number unchecked: `Int(reader.varint())` panics from 2^63 up.
 
 ## What's only tested
 - That the counts match real memory. Tests ask the allocator: a buffer takes exactly its capacity and never grows, a piece allocates just when it counts a move, and work on a large payload allocates too little to copy it. test/freeing.stet checks, under a memory limit, that dropped chunks are freed. test/overhead.stet checks that what a chain holds beyond `retained()` shrinks with it.
 - That tasks can share a chunk.
-- That an inbox gives the same messages and refusals however the bytes are cut, since that depends on its knowing when to run the format again. tests/packets.tests compares every try with a plain reader that remembers nothing, on generated formats, streams, limits and cuts.
+- That an inbox gives the same messages and refusals however the bytes are cut, since that depends on its knowing when to run the format again. tests/packets.tests compares every try with a plain reader that remembers nothing, on generated formats, lists, streams, limits and cuts.
+- That the receive loop above reports a stream that ends inside a message, at any byte.
 - Where the seams fall, and exactly how much each call copies within the limits above. Both are compared with a plain version of a chain in tests/plain.tests, on generated steps and on a relay's traffic.
-- Speed. test/large.stet, test/joins.stet and test/messages.stet run inputs that would take far longer if the work grew faster than they do.
+- Speed. test/large.stet, test/joins.stet, test/lists.stet and test/messages.stet run inputs that would take far longer if the work grew faster than they do. Generated tests also ask the allocator how much work was done for messages with lists, and which chain a join moved.
