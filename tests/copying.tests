@@ -1,6 +1,6 @@
 import chunkchain { Chain, Chunk }
 import sim
-import ./helpers { chain_of, chunk_of, shown }
+import ./helpers { chain_of, chunk_of, counts, shown }
 
 test "neighbors are merged if they fit in the threshold together, and not otherwise" {
   fits = chain_of(["abcde", "fgh"], copy_threshold: 8)
@@ -100,4 +100,13 @@ test "a joined buffer that's huge under its new policy is merged into, and then 
   roomy.advance(100)
   chain.append_chain(roomy)
   expect shown(chain) == "abc" and chain.retained() == 3 and chain.copied() == 102 + 1 + 3
+}
+
+test "pieces that were apart under another policy are merged when they're joined" {
+  var chain = chain_of(["x"], copy_threshold: 256)
+  other = chain_of(["ab", "cd", "ef"])
+  at_back = each(true, false)
+  if at_back { chain.append_chain(other) } else { chain.prepend_chain(other) }
+  expect shown(chain) == if at_back { "xabcdef" } else { "abcdefx" }
+  expect counts(chain) == (7, 41, 7)
 }

@@ -195,3 +195,61 @@ test "a chain that's changed in the middle of a list is read afresh" {
   inbox.append_copy("xy,,zz")
   expect inbox.read() == ["xy", ""]
 }
+
+// README.md's example of lists.
+type Upload { headers: List<Chain>, parts: List<Chain> }
+
+fn read_line(edit reader: Reader) -> Chain { reader.delimited("\r\n", 1000) }
+
+fn read_part(edit reader: Reader, limit: Int) -> Chain { reader.counted(:fixed(2, :big), limit) }
+
+fn read_upload(edit reader: Reader) -> Upload {
+  headers = reader.list_until(read_line, Chain.is_empty)
+  parts = reader.list(reader.varint(), read_part(_, 4096))
+  Upload { headers, parts }
+}
+
+fn texts(fields: [Chain]) -> List<Text> { fields.map(field => flat(field).utf8_lossy()) }
+
+test "a message of two lists is incomplete at each field in turn, until it's whole or too long" {
+  stream = concat(["a\r\n\r\n", hex("02 00 01"), "x", hex("00 02"), "yz"])
+  var exact = Inbox(read_upload, limit: 13), short = Inbox(read_upload, limit: 12)
+  for index, start in [0, 0, 3, 3, 5, 6, 6, 6, 9, 9, 9, 9] {
+    exact.append_copy([stream[index]])
+    short.append_copy([stream[index]])
+    expect exact.read() fails ReadError { kind: :incomplete, at } and at == start
+    if index < 11 {
+      expect short.read() fails ReadError { kind: :incomplete, at } and at == start
+    }
+  }
+
+  expect short.next() fails ReadError { kind: :too_long, at: 0 }
+  expect flat(short.chain) == stream[..12]
+
+  exact.append_copy(stream[12..])
+  upload = try exact.next()
+  expect texts(upload.headers) == ["a", ""] and texts(upload.parts) == ["x", "yz"]
+}
+
+fn two_words_or_five_bytes(edit reader: Reader) -> List<Text> {
+  reader.literal("-")
+  reader.list(2, word) catch ReadError { kind: :too_long, .. } { texts([reader.bytes(5)]) }
+}
+
+test "a format can read a refused list's bytes in another way, however they're cut" {
+  var inbox = Inbox(two_words_or_five_bytes)
+  cut_anyhow(edit inbox, "-a,bcd")
+  if each(true, false) { expect inbox.next() is none }
+  inbox.append_copy("ef")
+  expect (try inbox.next()) == ["a,bcd"] and flat(inbox.chain) == "ef".bytes
+}
+
+fn signed_size(edit reader: Reader) -> Chain { reader.bytes(reader.signed_varint()) }
+
+fn signed_count(edit reader: Reader) -> List<Text> { reader.list(reader.signed_varint(), word) }
+
+test "a peer's -1 is malformed as a size, and is an empty list as a count" {
+  var sized = Inbox(signed_size, arrived([1])), counted = Inbox(signed_count, arrived([1]))
+  expect sized.read() fails ReadError { kind: :malformed, at: 1 }
+  expect (try counted.next()) == [] and counted.chain.is_empty()
+}

@@ -168,3 +168,44 @@ test "a longer message is too long, even if its format would refuse an incomplet
   var inbox = Inbox(strict_line, arrived("abc\n"), limit: 3)
   expect inbox.read() fails ReadError { kind: :too_long, at: 0 }
 }
+
+fn marker_or_skip(edit reader: Reader) -> Size {
+  reader.literal("ABCD") catch error {
+    reader.skip(if error.kind is :incomplete { 4 } else { 1 })
+  }
+
+  reader.place()
+}
+
+test "a format that catches an incomplete field is too long if it's incomplete all the same" {
+  var unlimited = Inbox(marker_or_skip, arrived("ABCX"))
+  expect unlimited.read() == 1
+
+  var at_once = Inbox(marker_or_skip, arrived("ABCX"), limit: 3)
+  expect at_once.read() fails ReadError { kind: :too_long, at: 0 }
+
+  var bytewise = Inbox(marker_or_skip, limit: 3)
+  for byte in "AB".bytes {
+    bytewise.append_copy([byte])
+    expect bytewise.next() is none
+  }
+
+  for byte in "CX".bytes {
+    bytewise.append_copy([byte])
+    expect bytewise.read() fails ReadError { kind: :too_long, at: 0 }
+  }
+}
+
+fn word_in_a_field(edit reader: Reader) -> Chain {
+  reader.literal("0123456789")
+  body = reader.counted(:fixed(1, :big), 255)
+  var inner = Reader(body)
+  inner.delimited(",", 2)
+}
+
+test "a fault inside a field is reported at its place in that field" {
+  stream = concat(["0123456789", hex("06"), "abcdef"])
+  var inbox = Inbox(word_in_a_field, arrived(stream), limit: 100)
+  expect inbox.next() fails ReadError { kind: :too_long, at: 0 }
+  expect flat(inbox.chain) == stream
+}

@@ -128,3 +128,21 @@ test "a try that's still incomplete doesn't read the earlier fields again" {
     expect sim.bytes_allocated(() => _ = inbox.next()) == 0
   }
 }
+
+fn fixed_size(edit reader: Reader, size: Size) -> Chain { reader.bytes(size) }
+
+test "a message of no bytes is given again and again" {
+  var inbox = Inbox(fixed_size(_, 0), chain_of(["ab"]))
+  for _ in 0..3 { expect inbox.next() is not none }
+  expect shown(inbox.chain) == "ab"
+}
+
+test "a field just above the threshold keeps its whole chunk, until it's compacted" {
+  var inbox = Inbox(fixed_size(_, 257), limit: 1000)
+  inbox.append(Chunk(List.filled(1 << 20, u8(7))))
+  var field = inbox.read()
+  expect counts(field) == (257, 1 << 20, 0)
+  field.compact()
+  expect counts(field) == (257, 257, 257)
+  expect inbox.chain.size() == 1 << 20 and inbox.chain.copied() == 0
+}
