@@ -1,14 +1,4 @@
 // Collects what arrives from a peer, and takes whole messages off its front.
-//
-// Running a format after every packet would slice and search its earlier fields each time. But a
-// format is a stored function, whose answer depends only on its reads, and between tries the chain
-// only grows. So a try that failed would fail the same way until one of its incomplete reads gets
-// what it was waiting for, and the format isn't run again until then. If it passed on an incomplete
-// list's error, it's taken to do so for each later item, and isn't run until the list is settled.
-//
-// A format is shown only the bytes within the limit. If they'd come one at a time, those would have
-// had to settle the message, so later ones mustn't change its answer. But a format that catches an
-// incomplete read could then cut a longer message short, so that one is run again on all the bytes.
 
 pub module
 
@@ -17,19 +7,23 @@ must only panic explicitly
 must terminate
 
 import ./chunkchain { Chain, Chunk }
-import ./reader { Bookmark, ReadError, Reader }
-import ./shortfall { Shortfall, all_remain }
+import ./failure { Failure, Outlook }
+import ./reader { ReadError, Reader }
 
 // It's about the whole message, so it's reported at the start.
 const over_limit = ReadError { kind: :too_long, at: 0 }
 
+// A message comes with the number of bytes that it takes.
+type Answer<Message: Owned> = message(Message, Size) | failed(ReadError)
+
+// What came of running a format once.
+type Run<Message: Owned> { answer: Answer<Message>, outlook: Outlook }
+
 type LastTry =
   // There's been none, or its message has been accepted or backed out of.
-  | settled
+  | forgotten
   | read(Size)
-  | failed(ReadError, List<Shortfall>)
-  // The message is incomplete at an item of a list, and is still short of the limit.
-  | in_list(Bookmark)
+  | failed(Failure)
 
 // A chain, and the format of the messages in it. A format is a function that reads one message.
 pub unique type Inbox<Message: Owned> {
@@ -37,7 +31,7 @@ pub unique type Inbox<Message: Owned> {
   pub readonly chain: Chain,
   // The most bytes that one message may take.
   pub readonly limit: Int,
-  last_try: LastTry = :settled,
+  last_try: LastTry = :forgotten,
 }
   claim if @last_try is :read(size) { size <= @chain.size() and size <= @limit }
   claim every method { @limit == old @limit }
@@ -86,67 +80,83 @@ pub fn Inbox.read(edit self) -> Message fails ReadError {
   claim if @limit < 0 { fails ReadError { kind: :malformed, at: 0 } }
 
   if @limit < 0 { fail ReadError { kind: :malformed, at: 0 } }
-  if edit @last_try is :failed(error, shortfalls) and all_remain(edit shortfalls, @chain) {
-    fail @under_limit(error)
+  if @repeated_error() is some(error) {
+    fail if @is_over_limit(:failed(error)) { over_limit } else { error }
   }
 
-  if @chain.size() < @limit and edit @last_try is :in_list(list) and list.remains(@chain) {
-    fail list.error
+  var run = @trusted_run()
+  if @is_over_limit(run.answer) {
+    run.answer = :failed(over_limit)
+    run.outlook.drop_bookmark()  // The error is no longer a list's.
   }
 
-  if @run_format(min(@limit, @chain.size())) is some(message) { return message }
-  @run_format(@chain.size()) else never
+  @record(run)
 }
 
-// Shows the format the chain's first bytes. Returns none if its answer can't be trusted, because it
-// caught a read that was incomplete and the bytes that it wasn't shown might have settled that.
-fn Inbox.run_format(edit self, shown: Size) -> Message? fails ReadError {
+// Returns the last try's error, if running the format again would only repeat it.
+inline fn Inbox.repeated_error(edit self) -> ReadError? {
+  :failed(last) = edit @last_try else return none
+
+  // Carrying on with a list would show its items the bytes beyond the limit.
+  if last.outlook.has_bookmark() and @chain.size() >= @limit { return none }
+  if last.stands(@chain) { last.error } else { none }
+}
+
+// A message is refused if it's larger than the limit, or can only end beyond it.
+inline fn Inbox.is_over_limit(self, answer: Answer<Message>) -> Bool {
+  match answer {
+    :message(_, size) => size > @limit
+    :failed(error) => error.kind is :incomplete and @chain.size() >= @limit
+  }
+}
+
+// Runs the format on the bytes within the limit. If they'd come one at a time, those would have had
+// to decide the message, so later ones mustn't change its answer. But a format that goes on past an
+// incomplete read could then cut a longer message short, so that one is run again on all the bytes.
+inline fn Inbox.trusted_run(self) -> Run<Message> {
+  require @limit >= 0
+
+  var run = @run_format(min(@limit, @chain.size()))
+  if @chain.size() > @limit and run.outlook is :open(_, _) {
+    if run.answer is :failed(ReadError { kind: :incomplete, .. }) {
+      run.outlook = :final
+    } else {
+      run = @run_format(@chain.size())
+    }
+  }
+
+  if run.answer is :message(_, size) and size > @chain.size() { reader.was_replaced() }
+  run
+}
+
+// Runs the format on the chain's first bytes, as though no others had arrived.
+inline fn Inbox.run_format(self, shown: Size) -> Run<Message> {
   require shown <= @chain.size()
 
-  hides_bytes = shown < @chain.size()
   var fields = Reader.up_to(@chain, shown)
   message = @format(edit fields) catch reported {
-    if @chain.size() < @limit and fields.take_bookmark(reported) is some(list) {
-      @last_try = :in_list(list)
-      fail reported
-    }
-
-    shortfalls = fields.into_shortfalls()
-    error = final_error(reported, shortfalls)
-    if hides_bytes and not shortfalls.is_empty() {
-      if error.kind is not :incomplete { return none }
-      @last_try = :failed(over_limit, [])  // Nothing that arrives can change this.
-      fail over_limit
-    }
-
-    @last_try = :failed(error, shortfalls)
-    fail @under_limit(error)
+    Failure { error, outlook } = fields.into_failure(reported)
+    return Run { answer: :failed(error), outlook }
   }
 
-  size = fields.place()
-  shortfalls = fields.into_shortfalls()
-  if hides_bytes and not shortfalls.is_empty() { return none }
+  Run { answer: :message(message, fields.place()), outlook: fields.into_outlook() }
+}
 
-  if size > @chain.size() { reader.was_replaced() }
-  if size > @limit {
-    @last_try = :failed(over_limit, shortfalls)
-    fail over_limit
+// Remembers a run for `accept` or for the next try, and gives its answer.
+inline fn Inbox.record(edit self, take run: Run<Message>) -> Message fails ReadError {
+  proved require run.answer is not :message(_, size) or size <= min(@chain.size(), @limit)
+
+  Run { answer, outlook } = take run
+  match take answer {
+    :message(message, size) => {
+      @last_try = :read(size)
+      message
+    }
+    :failed(error) => {
+      @last_try = :failed(Failure { error, outlook })
+      fail error
+    }
   }
-
-  @last_try = :read(size)
-  some(message)
-}
-
-// A message isn't waited for once as many bytes as the limit have arrived.
-fn Inbox.under_limit(self, error: ReadError) -> ReadError {
-  if error.kind is :incomplete and @chain.size() >= @limit { over_limit } else { error }
-}
-
-// A format may read inside one of its fields, with a reader of its own. If that runs out of bytes,
-// no packet can mend it, and to call it incomplete would have the user wait for ever.
-fn final_error(reported: ReadError, shortfalls: [Shortfall]) -> ReadError {
-  is_hopeless = reported.kind is :incomplete and shortfalls.is_empty()
-  if is_hopeless { ReadError { ..reported, kind: :malformed } } else { reported }
 }
 
 // Removes the message that the last `read` returned. It does nothing if that read failed, or if its
@@ -157,14 +167,14 @@ pub fn Inbox.accept(edit self) {
 
   :read(size) = @last_try else return
   @chain.advance(size) catch _ { never }
-  @last_try = :settled
+  @last_try = :forgotten
 }
 
 // Leaves the message that was read where it is, so that `accept` won't remove it.
 pub fn Inbox.back_out(edit self) {
   claim identical(@chain, old @chain) and @pending() == 0
 
-  if @last_try is :read(_) { @last_try = :settled }
+  if @last_try is :read(_) { @last_try = :forgotten }
 }
 
 // Reads and accepts the first message, or returns none if it's incomplete.
@@ -181,9 +191,9 @@ pub fn Inbox.next(edit self) -> Message? fails ReadError {
 // Backs out, and hands over the chain, so that it can be changed or read in another format. The
 // inbox is left with an empty one that has the same policy, and keeps its limit.
 pub fn Inbox.take_chain(edit self) -> Chain {
-  claim identical(result, old @chain) and @chain.is_empty() and @last_try is :settled
+  claim identical(result, old @chain) and @chain.is_empty() and @last_try is :forgotten
 
-  @last_try = :settled
+  @last_try = :forgotten
   empty = @chain.slice(0, 0) else never
   replace(edit @chain, empty)
 }

@@ -53,10 +53,10 @@ fn Reader.items<Item: Owned>(
   while items.size < max_count {
     decreases max_count - items.size
 
-    (item_start, is_settled_so_far) = (@place, @shortfalls.is_empty())
+    (item_start, is_settled_so_far) = (@place, @outlook is :final)
     item = @item(read_item) catch error {
       // If an earlier read was incomplete, more bytes may change everything that came after it.
-      if is_settled_so_far and error.kind is :incomplete and not @shortfalls.is_empty() {
+      if is_settled_so_far and @awaits_bytes(error) {
         @set_bookmark(error, max_count - items.size, pass)
       }
 
@@ -81,18 +81,17 @@ fn Reader.items<Item: Owned>(
 }
 
 // An item gets a reader of its own, so this one keeps its chain and its end whatever the user does.
-// That reader's bookmark is dropped, since only the outermost list is carried on with.
 fn Reader.item<Item: Owned>(edit self, read_item: fn(edit Reader) -> Item fails ReadError) -> Item
     fails ReadError {
   var fields = Reader { chain: @chain, place: @place, end: @end, empty_items: @empty_items }
   item = read_item(edit fields) catch error {
-    @shortfalls.append(fields.into_shortfalls())
+    @outlook.add_all(fields.into_outlook())
     fail error
   }
 
   if not @place <= fields.place <= @end { was_replaced() }
   (@place, @empty_items) = (fields.place, fields.empty_items)
-  @shortfalls.append(fields.into_shortfalls())
+  @outlook.add_all(fields.into_outlook())
   item
 }
 
@@ -104,39 +103,31 @@ internal type Bookmark {
   // The most items that the list may still have, including this one.
   max_count: i128,
   pass: PassItems,
-  pub readonly error: ReadError,
-  shortfalls: List<Shortfall>,
+  error: ReadError,
 }
 
 fn Reader.set_bookmark(edit self, error: ReadError, max_count: i128, take pass: PassItems) {
-  @bookmark = Box.of(Bookmark {
-    place: @place,
-    empty_items: @empty_items,
-    max_count,
-    pass,
-    error,
-    shortfalls: @shortfalls,
-  })
+  :open(_, bookmark) = edit @outlook else return
+  bookmark = Box.of(Bookmark { place: @place, empty_items: @empty_items, max_count, pass, error })
 }
 
-// Returns a list's bookmark, if the format that has failed with this error just passed it on.
+// Whether a format that has failed with this error, at this place, just passed on the list's.
 //
 // A format that rewrites errors often reports the start of the message or of the list. While the
 // list is at its first item, that can't be told from passing the error on.
-internal fn Reader.take_bookmark(edit self, reported: ReadError) -> Bookmark? {
-  bookmark = (try @bookmark.take()).value
-  is_passed_on = bookmark.error == reported and bookmark.shortfalls.size == @shortfalls.size
-  if is_passed_on and bookmark.place > @place { bookmark } else { none }
+fn Bookmark.is_passed_on(self, reported: ReadError, format_place: Size) -> Bool {
+  reported == @error and @place > format_place
 }
 
-// Moves on past the items that have arrived, and returns whether the list is still incomplete. Once
-// it has returned false, it isn't to be called again.
-internal fn Bookmark.remains(edit self, chain: Chain) -> Bool {
-  if shortfall.all_remain(edit @shortfalls, chain) { return true }
-  if @place > chain.size() { return false }
+// Reads on from here, and returns the failure of the item that's now incomplete. Returns none if
+// the format has to be run again, as when the list is whole or refused.
+internal fn Bookmark.next_failure(self, chain: Chain) -> Failure? {
+  if @place > chain.size() { return none }
 
   var rest = Reader { chain, place: @place, end: chain.size(), empty_items: @empty_items }
-  @pass(edit rest, @max_count) catch _ {}
-  self = (rest.bookmark.take() else return false).value
-  true
+  @pass(edit rest, @max_count) catch error {
+    if rest.outlook.has_bookmark() { return Failure { error, outlook: rest.into_outlook() } }
+  }
+
+  none
 }

@@ -13,6 +13,7 @@ part lists
 
 import leb128
 import ./chunkchain { ByteOrder, Chain, CountKind, Width, number_in, twos_complement }
+import ./failure { Failure, Outlook }
 import ./matcher { Matcher }
 import ./shortfall { Shortfall, Watch }
 import ./verdict
@@ -46,12 +47,10 @@ pub unique type Reader {
   place: Size = 0,
   // Bytes from here on are treated as though they hadn't arrived.
   end: Size,
-  // There's one for each read that has been incomplete.
-  shortfalls: List<Shortfall> = [],
+  // What the reads that have been incomplete are waiting for.
+  outlook: Outlook = :final,
   // The number of items that have had no bytes, and haven't been the last of their lists.
   empty_items: Size = 0,
-  // Where a list was incomplete, if no earlier read was.
-  bookmark: Box<Bookmark>? = none,
 }
   claim @place <= @end <= @chain.size()
   // `list` and `list_until` only call `items`, of which these are proved.
@@ -106,11 +105,31 @@ fn Reader.incomplete(edit self, size: i128, take watch: Watch = :nothing) -> Rea
   require 0 <= size <= u64.max_value()
   proved require watch.fits(@end, @place + size)
 
-  @shortfalls.push(Shortfall(@end, size + @place, watch))
+  @outlook.add(Shortfall(@end, size + @place, watch))
   @error(:incomplete)
 }
 
-internal fn Reader.into_shortfalls(take self) -> List<Shortfall> { take @shortfalls }
+// Whether more bytes could mend an error. A format may read inside one of its fields, with a reader
+// of its own. If that's the one that ran out of bytes, no packet can help.
+fn Reader.awaits_bytes(self, error: ReadError) -> Bool {
+  error.kind is :incomplete and @outlook is not :final
+}
+
+// What could change the answer of the format that has used this reader.
+internal inline fn Reader.into_outlook(take self) -> Outlook { take @outlook }
+
+// What an inbox is to report and remember, once a format has failed with this reader.
+internal inline fn Reader.into_failure(take self, reported: ReadError) -> Failure {
+  // If no bytes could mend it, to call it incomplete would have the user wait for ever.
+  is_hopeless = reported.kind is :incomplete and not @awaits_bytes(reported)
+  error = if is_hopeless { ReadError { ..reported, kind: :malformed } } else { reported }
+
+  if @outlook is :open(_, some(list)) and not list.is_passed_on(error, @place) {
+    @outlook.drop_bookmark()
+  }
+
+  Failure { error, outlook: take @outlook }
+}
 
 // No read can go past the end, but a proof can't see that the user's code only makes reads.
 internal fn was_replaced() -> never { panic("a format replaced the reader that it was given") }

@@ -49,7 +49,7 @@ pub fn Shortfall.remains(edit self, chain: Chain) -> Bool {
   }
 }
 
-pub fn all_remain(edit shortfalls: List<Shortfall>, chain: Chain) -> Bool {
+pub inline fn all_remain(edit shortfalls: List<Shortfall>, chain: Chain) -> Bool {
   for edit awaited in shortfalls {
     if not awaited.remains(chain) { return false }
   }
