@@ -53,7 +53,7 @@ pub unique type Reader {
   empty_items: Size = 0,
 }
   claim @place <= @end <= @chain.size()
-  // `list` and `list_until` only call `items`, of which these are proved.
+  // For why lists are left out, see `read_list`.
   claim every method except [list, list_until] {
     identical(@chain, old @chain) and @end == old @end
   }
