@@ -18,7 +18,7 @@ import ./matcher { Matcher }
 import ./shortfall { Shortfall, Watch }
 import ./verdict
 
-// Only claims use this.
+// `Reader.reports` names this type, so a user's claims need it too, and its own module is private.
 pub type Verdict = verdict.Verdict
 
 // Only an incomplete field can be mended by more bytes.
@@ -109,6 +109,23 @@ fn Reader.incomplete(edit self, size: i128, take watch: Watch = :nothing) -> Rea
   @error(:incomplete)
 }
 
+// Fails as incomplete unless the next field's `size` bytes have all arrived.
+inline fn Reader.need(edit self, size: i128) fails ReadError {
+  require size >= 0
+
+  // No chain can reach the largest u64, so waiting for that many bytes is waiting for any more.
+  if size > @unread() { fail @incomplete(min(size, u64.max_value())) }
+}
+
+// Passes over some bytes that have arrived, and returns them.
+inline fn Reader.take_bytes(edit self, count: Size) -> Chain {
+  require count <= @unread()
+
+  start = @place
+  @place += count
+  @chain.slice(start, @place) else never
+}
+
 // Whether more bytes could mend an error. A format may read inside one of its fields, with a reader
 // of its own. If that's the one that ran out of bytes, no packet can help.
 fn Reader.awaits_bytes(self, error: ReadError) -> Bool {
@@ -152,7 +169,7 @@ inline fn Reader.checked_width(self, width: i128) -> Width fails ReadError {
 }
 
 inline fn Reader.peek_unsigned(edit self, width: Width, order: ByteOrder) -> u64 fails ReadError {
-  if width > @unread() { fail @incomplete(width) }
+  @need(width)
   @chain.unsigned(@place, width, order) else never
 }
 
@@ -166,7 +183,7 @@ pub inline fn Reader.signed(edit self, width: i128, order: ByteOrder) -> Int fai
   }
 
   size = @checked_width(width)
-  if size > @unread() { fail @incomplete(size) }
+  @need(size)
   value = @chain.signed(@place, size, order) else never
   @place += size
   value
@@ -234,9 +251,7 @@ pub inline fn Reader.bytes(edit self, count: i128) -> Chain fails ReadError {
   claim if succeeds { outcome == :whole(@place - old @place) }
   claim if succeeds { @gives(result, @since(old @place)) }
 
-  start = @place
-  @skip(count)
-  @chain.slice(start, @place) else never
+  @take_bytes(@checked_count(count))
 }
 
 pub fn Reader.skip(edit self, count: i128) fails ReadError {
@@ -244,11 +259,14 @@ pub fn Reader.skip(edit self, count: i128) fails ReadError {
   claim if fails ReadError(error) { @reports(error, outcome) }
   claim if succeeds { outcome == :whole(@place - old @place) }
 
-  if count < 0 { fail @error(:malformed) }
+  @place += @checked_count(count)
+}
 
-  // No chain can reach the largest u64, so waiting for that many bytes is waiting for any more.
-  if count > @unread() { fail @incomplete(min(count, u64.max_value())) }
-  @place += Int(count)
+// Returns a number of bytes that have all arrived.
+inline fn Reader.checked_count(edit self, count: i128) -> Size fails ReadError {
+  if count < 0 { fail @error(:malformed) }
+  @need(count)
+  Size(count)
 }
 
 // Passes over bytes that must come next. They're malformed as soon as one that has arrived differs.
@@ -282,9 +300,11 @@ pub fn Reader.counted(edit self, kind: CountKind, limit: Int) -> Chain fails Rea
   }
 
   if count > u64(limit) { fail @error(:too_long) }
-  if Int(count) > @unread() - count_size { fail @incomplete(i128(count) + count_size) }
+
+  // The place stays at the count until the body has arrived, since that's where the field starts.
+  @need(i128(count) + count_size)
   @place += count_size
-  @bytes(count)
+  @take_bytes(Size(count))
 }
 
 // Returns the bytes before the first match of a delimiter, and passes over that too. The limit is
@@ -301,7 +321,7 @@ pub fn Reader.delimited(edit self, delimiter: [u8], limit: Int) -> Chain fails R
   claim if fails ReadError { kind: :incomplete, .. } { @rest().size < limit + delimiter.size }
 
   if limit < 0 { fail @error(:malformed) }
-  if delimiter.is_empty() { return @bytes(0) }
+  if delimiter.is_empty() { return @take_bytes(0) }
 
   window = i128(limit) + delimiter.size
   var search = Matcher(delimiter)
@@ -312,7 +332,7 @@ pub fn Reader.delimited(edit self, delimiter: [u8], limit: Int) -> Chain fails R
     fail @incomplete(window, :delimiter(delimiter, search))
   }
 
-  field = @bytes(match_end - delimiter.size - @place)
+  field = @take_bytes(match_end - delimiter.size - @place)
   @place = match_end
   field
 }
