@@ -3,8 +3,6 @@
 import random
 import ./chunk { ChunkId }
 
-type End = front | back
-
 // Counts stay near the sizes of the chunks, and go a little out of range on both sides.
 type Count = Int where -1 <= it <= 40
 type ChunkSize = Int where 0 <= it <= 32

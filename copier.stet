@@ -119,7 +119,8 @@ pub fn Copier.part(edit self, piece: Piece, start: Size, end: Size) -> Piece {
   piece.shared_part(start, end) else @copy_small(piece.bytes()[start..end])
 }
 
-// The same as `part` and then `unpin`, but a sliver never refers to its chunk.
+// The same as `part` and then `unpin`, but faster, since a sliver never takes a reference to its
+// chunk. That's only right for a piece that won't be merged, which would copy it a second time.
 pub inline fn Copier.unpinned_part(edit self, piece: Piece, start: Size, end: Size) -> Piece {
   require start < end <= piece.size()
   proved require is_admissible(@policy, piece)

@@ -14,15 +14,21 @@ pub inline fn Chain.split_front(edit self, count: Int) -> Chain? {
     identical(self, old self)
   }
 
-  if 0 < count < @pieces.first_size() {
-    var front = Chain(@copier.policy)
-    front.pieces.push_back(front.copier.unpinned_part(@pieces.piece(0), 0, count))
-    @trim_first(count)
-    return front
-  }
-
+  if 0 < count < @pieces.first_size() { return @split_first_piece(count) }
   if not 0 <= count <= @size() { return none }
   @split_off_pieces(count)
+}
+
+// A shortcut for the commonest split, which takes a message from inside the packet at the front. It
+// gives what `split_off_pieces` would, but needs no loop and has nothing to merge with. Without it,
+// bench/relay.stet takes 11% more instructions.
+inline fn Chain.split_first_piece(edit self, count: Size) -> Chain {
+  require 0 < count < @pieces.first_size()
+
+  var front = Chain(@copier.policy)
+  front.pieces.push_back(front.copier.unpinned_part(@pieces.piece(0), 0, count))
+  @trim_first(count)
+  front
 }
 
 fn Chain.split_off_pieces(edit self, count: Size) -> Chain {
