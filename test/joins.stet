@@ -2,15 +2,9 @@
 // chain's pieces, that would take half a minute.
 
 import chunkchain { Chain, Chunk }
+import ./checks { check, check_growth }
 
 type End = front | back
-
-fn check(holds: Bool, what: Str) {
-  if not holds {
-    Log.line("failed: {what}")
-    panic("a check failed")
-  }
-}
 
 fn time_gathering(count: Size, end: End) -> Duration {
   chunks = List.filled_by(count, _ => Chunk(List.filled(1460, u8(0))))
@@ -29,16 +23,9 @@ fn time_gathering(count: Size, end: End) -> Duration {
   elapsed
 }
 
-// Linear work takes 16 times as long for the most packets, and quadratic work 256 times. The best
-// of three runs leaves out the machine's pauses.
 fn main() {
   for end in End.all {
-    times = [1250, 10_000, 20_000].map(count => {
-      best = List.filled_by(3, _ => time_gathering(count, end)).min() else never
-      Console.print("{count} packets, joined at the {end}: {best}")
-      best
-    })
-
-    check(times[2] < times[0] * 100, "the time for the most packets")
+    sizes: List<Size> = [1250, 10_000, 20_000]
+    check_growth("packets joined at the {end}", sizes, count => time_gathering(count, end))
   }
 }

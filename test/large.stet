@@ -2,15 +2,9 @@
 // keep any of these going for hours.
 
 import chunkchain { Chain, Chunk, Policy }
+import ./checks { check }
 
 const piece_count = 500_000
-
-fn check(holds: Bool, what: Str) {
-  if not holds {
-    Log.line("failed: {what}")
-    panic("a check failed")
-  }
-}
 
 // The chain is far larger than the memory that's behind it, and its positions don't fit in 32 bits.
 fn half_a_terabyte() {

@@ -2,16 +2,10 @@
 // that had already arrived, each of these would take from seconds to minutes.
 
 import chunkchain { Chain, Chunk, Inbox, ReadError, Reader }
+import ./checks { check, check_growth }
 
 const mebibyte = 1 << 20
 const part_size = 4096
-
-fn check(holds: Bool, what: Str) {
-  if not holds {
-    Log.line("failed: {what}")
-    panic("a check failed")
-  }
-}
 
 fn part(edit reader: Reader) -> Chain { reader.counted(:fixed(2, :big), part_size) }
 
@@ -48,18 +42,6 @@ fn time_parts(count: Size, line_size: Size) -> Duration {
   }
 
   elapsed
-}
-
-// Linear work takes 16 times as long for the largest size, and quadratic work 256 times. The best
-// of three runs leaves out the machine's pauses.
-fn check_growth(what: Str, sizes: [Size], run: fn(Size) -> Duration fails ReadError) {
-  times = sizes.map(size => {
-    best = List.filled_by(3, _ => run(size)).min() else never
-    Console.print("{size} {what}: {best}")
-    best
-  })
-
-  check(times[times.size - 1] < times[0] * 100, "the time for the most {what}")
 }
 
 fn line(edit reader: Reader) -> Chain { reader.delimited("\n", 100) }

@@ -2,15 +2,9 @@
 // already arrived, each of these would take from minutes to days.
 
 import chunkchain { Chain, Chunk, Inbox, ReadError, Reader }
+import ./checks { check, check_growth }
 
 const mebibyte = 1 << 20
-
-fn check(holds: Bool, what: Str) {
-  if not holds {
-    Log.line("failed: {what}")
-    panic("a check failed")
-  }
-}
 
 // Returns the message, which has to be incomplete until the last packet.
 fn receive<Message: Owned>(edit inbox: Inbox<Message>, stream: [u8], packet_size: Size) -> Message {
@@ -45,18 +39,6 @@ fn time_two_fields(size: Size, packet_size: Size) -> Duration {
   elapsed = Clock.monotonic() - start
   check(is_filler(first, size) and is_filler(second, size), "the two fields")
   elapsed
-}
-
-// Linear work takes 16 times as long for the longest fields, and quadratic work 256 times. The best
-// of three runs leaves out the machine's pauses.
-fn time_grows_with_size() {
-  times = [4, 16, 32, 64].map(size => {
-    best = List.filled_by(3, _ => time_two_fields(size * mebibyte, 1460)).min() else never
-    Console.print("two fields of {size} MiB: {best}")
-    best
-  })
-
-  check(times[3] < times[0] * 100, "the time for the longest fields")
 }
 
 fn every_long_kind(edit reader: Reader, marker: [u8]) -> List<Chain> {
@@ -126,7 +108,7 @@ fn a_backlog_beyond_the_limit() {
 }
 
 fn main() {
-  time_grows_with_size()
+  check_growth("MiB in each field", [4, 16, 32, 64], size => time_two_fields(size * mebibyte, 1460))
   _ = time_two_fields(2 * mebibyte, 1)
   a_byte_at_a_time()
   a_backlog_with_no_delimiter()

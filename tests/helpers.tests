@@ -1,4 +1,4 @@
-import chunkchain { Chain, Chunk, Policy }
+import chunkchain { Chain, Chunk, Policy, Reader }
 import codec
 
 pub fn chunk_of(text: Str) -> Chunk { Chunk(copy text.bytes) }
@@ -40,3 +40,12 @@ pub fn hex(text: Str) -> List<u8> {
 
 // A test that uses this runs with no seam, and again with one after every byte.
 pub fn arrived(bytes: [u8]) -> Chain { cut_up(bytes, seams: each(0, -1)) }
+
+// A format that reads inside a counted field, with a reader of its own. It passes over the field's
+// first byte, and reads an integer.
+pub fn integer_inside(edit reader: Reader, width: Int) -> u64 {
+  body = reader.counted(:varint, 100)
+  var inner = Reader(body)
+  inner.skip(1)
+  inner.unsigned(width, :big)
+}

@@ -1,5 +1,5 @@
 import chunkchain { Chain, Inbox, ReadError, Reader }
-import ./helpers { arrived, cut_up, flat, hex }
+import ./helpers { arrived, cut_up, flat, hex, integer_inside }
 
 fn word(edit reader: Reader) -> Text { flat(reader.delimited(",", 3)).utf8_lossy() }
 
@@ -88,14 +88,7 @@ test "an item's places count from the start of the message" {
   expect reader.list(3, word_place) == [1, 3, 6]
 }
 
-fn second_byte_inside(edit reader: Reader) -> u64 {
-  body = reader.counted(:varint, 9)
-  var inner = Reader(body)
-  inner.skip(1)
-  inner.unsigned(1, :big)
-}
-
-fn nested_bytes(edit reader: Reader) -> List<u64> { reader.list(9, second_byte_inside) }
+fn nested_bytes(edit reader: Reader) -> List<u64> { reader.list(9, integer_inside(_, 1)) }
 
 test "an item's field that's too short for what's inside it is malformed, however it's cut" {
   var inbox = Inbox(nested_bytes)

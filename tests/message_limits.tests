@@ -1,5 +1,5 @@
 import chunkchain { Chain, Chunk, Inbox, ReadError, Reader }
-import ./helpers { arrived, counts, flat, hex }
+import ./helpers { arrived, counts, flat, hex, integer_inside }
 
 // Reads lines up to the first empty one.
 fn head(edit reader: Reader) -> List<Text> {
@@ -115,15 +115,8 @@ test "endless header lines are refused by the packet that reaches the limit" {
   expect unlimited.read() fails ReadError { kind: :incomplete, at: 65_696 }
 }
 
-fn inside_a_field(edit reader: Reader) -> u64 {
-  body = reader.bytes(2)
-  var inner = Reader(body)
-  inner.skip(1)
-  inner.unsigned(2, :big)
-}
-
 test "a whole field that's too short for what's inside it is still malformed at the limit" {
-  var inbox = Inbox(inside_a_field, arrived(each("ab", "abc")), limit: 2)
+  var inbox = Inbox(integer_inside(_, 2), arrived(hex(each("02 61 62", "02 61 62 63"))), limit: 3)
   expect inbox.read() fails ReadError { kind: :malformed, at: 1 }
 }
 

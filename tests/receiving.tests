@@ -1,6 +1,6 @@
 import chunkchain { Chain, Chunk, Inbox, Policy, ReadError, Reader }
 import sim
-import ./helpers { chain_of, chunk_of, counts, cut_up, flat, hex, shown }
+import ./helpers { chain_of, chunk_of, counts, cut_up, flat, hex, integer_inside, shown }
 
 fn reading(edit reader: Reader) -> (Int, u64, Chain) {
   reader.literal([0xca, 0xfe])
@@ -89,15 +89,8 @@ test "the rest of a stream can be read in another format" {
   expect shown(inbox.chain) == "a|b"
 }
 
-fn nested(edit reader: Reader) -> u64 {
-  body = reader.counted(:varint, 100)
-  var inner = Reader(body)
-  inner.skip(1)
-  inner.unsigned(2, :big)
-}
-
 test "a whole field that's too short for what's inside it is malformed, and isn't waited for" {
-  var inbox = Inbox(nested)
+  var inbox = Inbox(integer_inside(_, 2))
   inbox.append_copy(hex("03 00 01 02 02 00"))
   expect inbox.next() == 0x0102 and inbox.next() is none
   inbox.append_copy(hex("01 02 03"))
