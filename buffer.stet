@@ -4,7 +4,7 @@
 // be predicted. So the common sizes are done as a fixed number of blocks, which overlap as needed.
 
 import ./copy_log { CopyLog }
-import ./limits { checked_size }
+import ./overflow { checked_size }
 
 // The room after the bytes is the list's spare capacity, so it's never touched until it's used.
 pub unique type Buffer { pub readonly bytes: List<u8>, pub readonly capacity: Size }

@@ -6,7 +6,15 @@ must be proved
 must only panic explicitly
 must terminate
 
-part copying, dropping, integers, joining, output, searching, splitting, unasked_copies, writing
+part asked_copies
+part dropping
+part integers
+part joining
+part output
+part searching
+part splitting
+part unasked_copies
+part writing
 
 import leb128
 import ./chunk

@@ -1,7 +1,7 @@
 // Makes and counts a chain's copies. No other module calls a function that copies a piece's bytes.
 
 import ./copy_log { CopyLog }
-import ./limits { running_sum }
+import ./overflow { running_sum }
 import ./piece { Piece }
 import ./piece_list { PieceList }
 import ./policy { Policy }

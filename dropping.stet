@@ -6,7 +6,7 @@ part of chunkchain
 pub fn Chain.advance(edit self, count: Int) fails OutOfRange {
   claim succeeds == (0 <= count <= old @size())
   claim if succeeds { @contents() == (old @contents())[count..] } else { identical(self, old self) }
-  claim 0 <= @copied() - old @copied() <= @limit_for(@front().size)
+  claim 0 <= @copied() - old @copied() <= @max_copy_for(@front().size)
 
   if not 0 <= count <= @size() { fail OutOfRange { count, size: @size() } }
   @drop_front(count)
@@ -15,7 +15,7 @@ pub fn Chain.advance(edit self, count: Int) fails OutOfRange {
 fn Chain.drop_front(edit self, count: Size) {
   require count <= @size()
   claim @contents() == (old @contents())[count..]
-  claim 0 <= @copied() - old @copied() <= @limit_for(@pieces.first_size())
+  claim 0 <= @copied() - old @copied() <= @max_copy_for(@pieces.first_size())
 
   var left = count
   while left > 0 {
@@ -33,7 +33,7 @@ fn Chain.drop_front(edit self, count: Size) {
 inline fn Chain.trim_first(edit self, count: Size) {
   require count < @pieces.first_size()
   claim @contents() == (old @contents())[count..]
-  claim 0 <= @copied() - old @copied() <= @limit_for(@pieces.first_size())
+  claim 0 <= @copied() - old @copied() <= @max_copy_for(@pieces.first_size())
 
   if @copier.policy.is_small(@pieces.first_size() - count) { return @trim_first_to_small(count) }
   @pieces.edit_first((edit first) => first.drop_front(count))
@@ -42,7 +42,7 @@ inline fn Chain.trim_first(edit self, count: Size) {
 fn Chain.trim_first_to_small(edit self, count: Size) {
   require count < @pieces.first_size()
   claim @contents() == (old @contents())[count..]
-  claim 0 <= @copied() - old @copied() <= @limit_for(@pieces.first_size())
+  claim 0 <= @copied() - old @copied() <= @max_copy_for(@pieces.first_size())
 
   var piece = @pieces.pop_front()
   piece.drop_front(count)
@@ -52,7 +52,7 @@ fn Chain.trim_first_to_small(edit self, count: Size) {
 // Drops the last count bytes.
 pub fn Chain.drop_back(edit self, count: Int) fails OutOfRange {
   claim succeeds == (0 <= count <= old @size())
-  claim 0 <= @copied() - old @copied() <= @limit_for(@pieces.last_size())
+  claim 0 <= @copied() - old @copied() <= @max_copy_for(@pieces.last_size())
   claim if succeeds {
     @contents() == (old @contents())[..old @size() - count]
   } else {
@@ -74,7 +74,7 @@ pub fn Chain.drop_back(edit self, count: Int) fails OutOfRange {
 fn Chain.trim_last(edit self, count: Size) {
   require count < @pieces.last_size()
   claim @contents() == (old @contents())[..old @size() - count]
-  claim 0 <= @copied() - old @copied() <= @limit_for(@pieces.last_size())
+  claim 0 <= @copied() - old @copied() <= @max_copy_for(@pieces.last_size())
 
   var piece = @pieces.pop_back()
   prove copier.is_admissible(@copier.policy, piece)

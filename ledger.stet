@@ -2,7 +2,7 @@
 
 import ./chunk { ChunkId }
 import ./home { Home }
-import ./limits { checked_size }
+import ./overflow { checked_size }
 import ./piece { Piece }
 
 // `chunks` has the number of pieces that refer to each chunk.

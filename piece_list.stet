@@ -3,7 +3,7 @@
 // third.
 
 import ./home { Home }
-import ./limits { checked_size }
+import ./overflow { checked_size }
 import ./piece { Piece }
 import ./piece_queue { PieceQueue, Place }
 

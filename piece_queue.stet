@@ -4,7 +4,7 @@
 import ./chunk { ChunkId }
 import ./home { Home }
 import ./ledger { Ledger }
-import ./limits { checked_size }
+import ./overflow { checked_size }
 import ./piece { Piece }
 
 // Up to this many pieces are quicker to look through, when they're counted, than to keep track of.

@@ -1,4 +1,6 @@
-// Laws about more than one call. This isn't a `pub module`, so users can't import it.
+// Laws that users rely on, and that are about more than one call. Stet looks for them under this
+// name. The folder proofs/ has no laws, and only helps the prover with claims that are made
+// elsewhere. This isn't a `pub module`, so users can't import it.
 
 import leb128
 import ./chunkchain { ByteOrder, Chain, CountKind, Width }

@@ -5,9 +5,12 @@ part of chunkchain
 // Removes the first count bytes and returns them, or returns none if there aren't that many.
 pub inline fn Chain.split_front(edit self, count: Int) -> Chain? {
   claim (result is not none) == (0 <= count <= old @size())
-  claim 0 <= @copied() - old @copied() <= @limit_for(@front().size)
+  claim 0 <= @copied() - old @copied() <= @max_copy_for(@front().size)
   claim if result is some(front) { front.is_cut_from(self, shared_pieces: 1) }
-  claim if result is some(front) { front.copied() <= 2 * @limit_for(front.pieces.last_size()) }
+  claim if result is some(front) {
+    front.copied() <= 2 * @max_copy_for(front.pieces.last_size())
+  }
+
   claim if result is some(front) {
     front.size() == count and front.contents() + @contents() == old @contents()
   } else {
@@ -34,9 +37,9 @@ inline fn Chain.split_first_piece(edit self, count: Size) -> Chain {
 fn Chain.split_off_pieces(edit self, count: Size) -> Chain {
   require count <= @size()
   claim result.size() == count and result.contents() + @contents() == old @contents()
-  claim 0 <= @copied() - old @copied() <= @limit_for(@pieces.first_size())
+  claim 0 <= @copied() - old @copied() <= @max_copy_for(@pieces.first_size())
   claim result.is_cut_from(self, shared_pieces: 1)
-  claim result.copied() <= 2 * @limit_for(result.pieces.last_size())
+  claim result.copied() <= 2 * @max_copy_for(result.pieces.last_size())
 
   var front = Chain(@copier.policy)
   while front.size() < count {
@@ -63,9 +66,9 @@ fn Chain.split_off_pieces(edit self, count: Size) -> Chain {
 // Removes the last count bytes and returns them, or returns none if there aren't that many.
 pub fn Chain.split_back(edit self, count: Int) -> Chain? {
   claim (result is not none) == (0 <= count <= old @size())
-  claim 0 <= @copied() - old @copied() <= @limit_for(@pieces.last_size())
+  claim 0 <= @copied() - old @copied() <= @max_copy_for(@pieces.last_size())
   claim if result is some(back) { back.is_cut_from(self, shared_pieces: 1) }
-  claim if result is some(back) { back.copied() <= 2 * @limit_for(back.pieces.first_size()) }
+  claim if result is some(back) { back.copied() <= 2 * @max_copy_for(back.pieces.first_size()) }
   claim if result is some(back) {
     back.size() == count and @contents() + back.contents() == old @contents()
   } else {

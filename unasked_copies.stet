@@ -8,7 +8,7 @@ fn Chain.add_back(edit self, take piece: Piece) {
   proved require copier.is_admissible(@copier.policy, piece)
   claim @contents() == old @contents() + old piece.bytes()
   claim @pieces.last_size() >= old piece.size()
-  claim 0 <= @copied() - old @copied() <= @limit_for_adding(old piece, @pieces.last_size())
+  claim 0 <= @copied() - old @copied() <= @max_copy_to_add(old piece, @pieces.last_size())
   claim @copied() == old @copied()
     or old @merges_at_back(piece.size())
     or copier.pins_huge_storage(@copier.policy, old piece)
@@ -28,7 +28,7 @@ fn Chain.add_front(edit self, take piece: Piece) {
   proved require copier.is_admissible(@copier.policy, piece)
   claim @contents() == old piece.bytes() + old @contents()
   claim @pieces.first_size() >= old piece.size()
-  claim 0 <= @copied() - old @copied() <= @limit_for_adding(old piece, @pieces.first_size())
+  claim 0 <= @copied() - old @copied() <= @max_copy_to_add(old piece, @pieces.first_size())
   claim @copied() == old @copied()
     or old @merges_at_front(piece.size())
     or copier.pins_huge_storage(@copier.policy, old piece)
@@ -54,15 +54,18 @@ fn Chain.merges_at_front(self, size: Size) -> Bool {
 }
 
 // The most that's copied unasked to make a piece of this size.
-pub spec fn Chain.limit_for(self, size: Int) -> Int {
+pub spec fn Chain.max_copy_for(self, size: Int) -> Int {
   if size <= @threshold() { size } else { 0 }
 }
 
+// The earlier name, which a user's claims may still have.
+pub spec fn Chain.limit_for(self, size: Int) -> Int { @max_copy_for(size) }
+
 // A buffer from a chain with a higher threshold may be huge here. Then a neighbor can be merged
 // into it, and both be copied out.
-spec fn Chain.limit_for_adding(self, piece: Piece, merged_size: Int) -> Int {
-  limit = @limit_for(merged_size)
-  if copier.is_huge_buffer(@copier.policy, piece) { 2 * limit } else { limit }
+spec fn Chain.max_copy_to_add(self, piece: Piece, merged_size: Int) -> Int {
+  once = @max_copy_for(merged_size)
+  if copier.is_huge_buffer(@copier.policy, piece) { 2 * once } else { once }
 }
 
 // A split or a slice has its source's policy. It's made without a large copy, and each piece that

@@ -1,4 +1,4 @@
-// Why the matcher finds the first match.
+// Steps that show the prover why the matcher finds the first match. The claims are in matcher.stet.
 
 part of matcher
 

@@ -1,4 +1,5 @@
-// What the scripts in this folder share. It has no main, so it isn't run as one.
+// What the scripts in this folder share. A script is a built program, which can measure real time
+// and memory, as the tests in tests/ can't. This file has no main, so it isn't run as one.
 
 pub fn check(holds: Bool, what: Str) {
   if not holds {

@@ -1,3 +1,6 @@
+// What the tests in this folder share. They call the package as a user would, and run on every
+// `stet test`. The scripts in test/ need `--scripts`.
+
 import chunkchain { Chain, Chunk, Policy, Reader }
 import codec
 

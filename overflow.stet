@@ -1,4 +1,4 @@
-// The sums that only their types limit. Going past a limit is the one way that a chain panics.
+// The sums that only their types bound. An overflow is the one way that a chain panics.
 
 pub inline fn checked_size(sum: Int) -> Size { Size.of(sum) else too_large() }
 

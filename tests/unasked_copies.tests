@@ -1,3 +1,5 @@
+// The copies that a chain makes by itself, under its policy.
+
 import chunkchain { Chain, Chunk }
 import sim
 import ./helpers { chain_of, chunk_of, counts, shown }
