@@ -1,4 +1,4 @@
-// README.md's example of an inbox. A test keeps the two the same.
+// README.md's example of receiving and sending messages. A test keeps the two the same.
 
 import chunkchain { Chain, Chunk, Inbox, Reader }
 
@@ -7,6 +7,7 @@ const max_message = 1 << 20
 
 type Message { topic: Chain, body: Chain }
 
+// This is a format, which reads one message's fields in order.
 fn read_message(edit reader: Reader) -> Message {
   reader.literal("PUB ")
   topic = reader.delimited("\r\n", max_topic)
@@ -29,12 +30,34 @@ fn receive(packets: [Chunk]) {
   if not inbox.chain.is_empty() { _ = inbox.read() }
 }
 
-fn main() {
-  var output = Chain()
-  output.append(Chunk(List.filled(5000, u8('x'))))
-  output.prepend_size(:varint)
-  output.prepend_copy("PUB news\r\n")
+// The headers go in front of the body, which isn't copied.
+fn queue(edit output: Chain, topic: Str, body: Chunk) {
+  var message = Chain()
+  message.append(body)
+  message.prepend_size(:varint)
+  message.prepend_copy("PUB {topic}\r\n")
+  output.append_chain(message)
+}
 
-  // This prints "4 bytes of topic, 5000 of body".
-  receive(output.to_list().chunks(1460).map(bytes => Chunk(bytes)))
+// Offers up to 16 slices to each write, and drops just the bytes that it took.
+fn send(edit output: Chain, edit packets: List<Chunk>) {
+  while not output.is_empty() {
+    written = write(output.slices(16), edit packets)
+    output.advance(written)
+  }
+}
+
+// Stands for a socket, which may take only some of the bytes that it's offered.
+fn write(slices: [[u8]], edit packets: List<Chunk>) -> Size {
+  taken = slices[0].first_items(1460)
+  packets.push(Chunk(taken))
+  taken.size
+}
+
+// This prints "4 bytes of topic, 5000 of body".
+fn main() {
+  var output = Chain(), packets = List<Chunk>()
+  queue(edit output, "news", Chunk(List.filled(5000, u8('x'))))
+  send(edit output, edit packets)
+  receive(packets)
 }

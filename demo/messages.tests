@@ -23,6 +23,17 @@ fn message_with(topic: Str, body_size: Size) -> List<u8> {
   output.to_list()
 }
 
+test "short writes send every byte of the queued messages once, and in order" {
+  var output = Chain(), packets = List<Chunk>(), expected = List<u8>()
+  for size in [5000, 0, 3, 1460] {
+    queue(edit output, "news", Chunk(List.filled(size, u8('x'))))
+    expected.extend(message_with("news", size))
+  }
+
+  send(edit output, edit packets)
+  expect packets.flat_map(packet => packet.bytes()) == expected and output.is_empty()
+}
+
 // Returns the number of messages that were printed, and any failure that came after them.
 fn received(stream: [u8], packet_size: Size) -> (Size, ReadError?) {
   var stdout = FakeStdout.new(), failure: ReadError? = none
