@@ -119,7 +119,7 @@ inline fn Inbox.trusted_run(self) -> Run<Message> {
   var run = @run_format(min(@limit, @chain.size()))
   if @chain.size() > @limit and run.outlook is :open(_, _) {
     if run.answer is :failed(ReadError { kind: :incomplete, .. }) {
-      run.outlook = :final
+      run.outlook = :final  // What it's waiting for is beyond the limit, so it never sees that.
     } else {
       run = @run_format(@chain.size())
     }
